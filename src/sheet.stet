@@ -1,0 +1,78 @@
+// Splits a line's file into its sections, rows and cells, and reads the numbers in them.
+import unicode
+import ./floor { Time }
+
+pub table Section | columns: Str {
+  line            | "setting | value"
+  equipment       | "name | benches"
+  tasks           | "id | name | seconds | after | skills | equipment"
+  workers         | "name | skills"
+}
+
+pub data Row { section: Section, line_number: Int, cells: List<Text> }
+
+// A mistake has no line number if it's something that the file leaves out.
+pub data Mistake { line_number: Int? = none, message: Text }
+
+pub fn Row.mistake(self, message: Str) -> Mistake { Mistake { line_number: @line_number, message } }
+
+pub fn rows(text: Str) -> List<Row> {
+  var found = List<Row>(), section: Section? = none
+  for index, raw in text.trim_prefix("\u{feff}").lines() {
+    line_number = index + 1
+    line = unicode.trim(raw).replace("\t", " ")
+    if line.is_empty() or line.starts_with("#") { continue }
+    if line.char_list().any(c => c.is_unsafe_to_print()) {
+      fail Mistake { line_number, message: "this line has a control character" }
+    }
+
+    if line.starts_with("[") and not line.contains("|") {
+      section = read_heading(line, line_number)
+      continue
+    }
+
+    current = section
+      else fail Mistake { line_number, message: "expected a heading first, such as [line]" }
+    found.push(read_row(current, line, line_number))
+  }
+
+  found
+}
+
+fn read_heading(line: Str, line_number: Int) -> Section {
+  Section.all.first_where(section => line.lower_ascii() == "[{section.name}]")
+    else fail Mistake { line_number, message: "expected [line], [equipment], [tasks] or [workers]" }
+}
+
+// A short row is refused and not filled out with blanks, since a task whose skill was left off
+// would be given to anyone.
+fn read_row(section: Section, line: Str, line_number: Int) -> Row {
+  cells = line.split('|').map(cell => unicode.nfc(unicode.trim(cell)))
+  expected = section.columns.count("|") + 1
+  if cells.size != expected {
+    fail Mistake {
+      line_number,
+      message: "expected {expected} cells ({section.columns}), but found {cells.size}",
+    }
+  }
+
+  Row { section, line_number, cells }
+}
+
+// Splits a cell that holds a list.
+pub fn items(cell: Str) -> List<Text> {
+  cell.split(',').map(item => unicode.nfc(unicode.trim(item))).filter(item => not item.is_empty())
+}
+
+// Reads 12.5, or 12,5 as it's written in Vietnam. A third decimal place is refused, so that 1.000
+// and 1,000 can't be taken for one second by one reader and a thousand by another.
+pub fn read_seconds(cell: Str) -> Time? {
+  pointed = cell.replace(",", ".")
+  (whole, after_point) = pointed.cut('.')
+  fraction = after_point else "0"
+  if not 1 <= fraction.size <= 2 { return none }
+
+  seconds = try Time.of(try whole.parse_digits(10))
+  hundredths = try Time.of(try fraction.pad_end(2, '0').parse_digits(10))
+  Time.of(seconds * 100 + hundredths)
+}

@@ -1,0 +1,42 @@
+// All that is known about a line before its work is divided.
+import ./floor { Bench, Floor, Time }
+
+// One kind of fixed machine. A bench is listed once for each such machine that stands at it.
+pub data Equipment { name: Text, benches: List<Bench> }
+
+pub type TaskTime = Time where it > 0
+
+pub data Task {
+  id: Text,
+  name: Text = "",
+  time: TaskTime,
+  after: List<Size> = [],  // its prerequisites, as positions in the line's tasks
+  skills: List<Text> = [],  // all of which its worker needs
+  equipment: Size? = none,  // a position in the line's equipment
+}
+
+pub data Worker { name: Text, skills: List<Text> = [], is_present: Bool = true }
+
+pub type CrewSize = Int where it >= 1
+pub const default_max_crew = 2
+
+// Each task comes after its prerequisites, so they can't form a circle.
+pub data Line {
+  product: Text = "",
+  floor: Floor,
+  max_crew: CrewSize = default_max_crew,  // how many people there is room for at one station
+  equipment: List<Equipment> = [],
+  tasks: List<Task>,
+  workers: List<Worker>,
+} where not tasks.is_empty(), every at, task in tasks { every earlier in task.after { earlier < at } }
+
+pub fn Worker.is_qualified_for(self, task: Task) -> Bool {
+  claim result == every skill in task.skills { @skills.has(skill) }
+
+  task.skills.all(skill => @skills.has(skill))
+}
+
+pub fn Equipment.machines_at(self, bench: Bench) -> Int { @benches.count(each => each == bench) }
+
+// Names a task in a message.
+pub fn Task.label(self) -> Text { if @name.is_empty() { @id } else { "{@id} ({@name})" } }

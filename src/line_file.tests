@@ -1,0 +1,95 @@
+const sample = """
+  [line]
+  product | Đèn pin
+  shape   | U
+  benches | 6
+  walk    | 1,5
+  cross   | 2
+  crew    | 3
+  [equipment]
+  Tester | 5, 2, 5
+  [tasks]
+  pack   | Đóng gói | 4    | test      |              |
+  solder | Hàn dây  | 12.5 |           | Solder       |
+  test   |          | 8    | SOLDER    | test, solder | tester
+  [workers]
+  Lan  | solder, Test
+  Hùng |
+  """
+
+test "reads every part of a line, with prerequisites first" {
+  expect read_line(sample) == Line {
+    product: "Đèn pin",
+    floor: Floor { shape: :u, bench_count: 6, walk: 150, cross: 200 },
+    max_crew: 3,
+    equipment: [Equipment { name: "Tester", benches: [2, 5, 5] }],
+    tasks: [
+      Task { id: "solder", name: "Hàn dây", time: 1250, skills: ["Solder"] },
+      Task { id: "test", time: 800, after: [0], skills: ["test", "Solder"], equipment: 0 },
+      Task { id: "pack", name: "Đóng gói", time: 400, after: [1] },
+    ],
+    workers: [Worker { name: "Lan", skills: ["Solder", "test"] }, Worker { name: "Hùng" }],
+  }
+}
+
+test "a straight line needs only its shape, benches and walk" {
+  found = read_line(
+    "[line]\nshape|straight\nbenches|2\nwalk|0\n[tasks]\nb||1|||\na||1|||\n[workers]\nAn|"
+  )
+  expect found.max_crew == 2 and found.product == "" and found.floor.shape is :straight
+  expect found.tasks.map(task => task.id) == ["b", "a"]
+}
+
+// Returns what's reported when one piece of the sample is changed.
+fn mistake_with(old_text: Str, new_text: Str) -> Text {
+  _ = read_line(sample.replace(old_text, new_text)) catch mistake {
+    return "{mistake.line_number else 0}: {mistake.message}"
+  }
+
+  "no mistake"
+}
+
+test "mistakes in the settings" {
+  expect mistake_with("| U", "| L") == "3: the shape has to be straight or u"
+  expect mistake_with("| 6", each("| 0", "| 100001", "| six"))
+    == "4: benches has to be a number from 1 to 100000"
+  expect mistake_with("walk ", "# walk") == "0: [line] has no row for walk"
+  expect mistake_with("cross ", "# cross") == "0: [line] has no row for cross"
+  expect mistake_with("crew ", "team") == "7: expected product, shape, benches, walk, cross or crew"
+  expect mistake_with("crew ", "Walk") == "7: \"Walk\" is already on line 5"
+  expect mistake_with("| 3", "| 0") == "7: crew has to be a number of people, 1 or more"
+}
+
+test "mistakes in the equipment" {
+  expect mistake_with("5, 2, 5", "7") == "9: expected a bench from 1 to 6, but found \"7\""
+  expect mistake_with("5, 2, 5", "") == "9: \"Tester\" needs a bench to stand at"
+  expect mistake_with("| tester", "| oven") == "13: there's no \"oven\" under [equipment]"
+}
+
+test "mistakes in the tasks" {
+  expect mistake_with("12.5", "0") == "12: a task can't take 0 seconds"
+  expect mistake_with("12.5", "soon").starts_with("12: expected seconds such as 12.5")
+  expect mistake_with("SOLDER", "glue") == "13: there's no task \"glue\""
+  expect mistake_with("pack ", "Test") == "13: \"test\" is already on line 11"
+  expect mistake_with("pack ", "") == "11: the first cell is empty"
+  expect mistake_with("SOLDER", "pack")
+    == "11: these tasks wait for each other: pack after test after pack"
+  expect mistake_with("SOLDER", "test") == "13: these tasks wait for each other: test after test"
+  expect read_line("[line]\nshape|straight\nbenches|2\nwalk|0") fails Mistake {
+    line_number: none,
+    message: "[tasks] has no tasks",
+  }
+}
+
+test "mistakes in the workers" {
+  expect mistake_with("Hùng", "LAN") == "16: \"LAN\" is already on line 15"
+  expect mistake_with("Hùng", "Lê, Hùng") == "16: \"Lê, Hùng\" can't have a comma in it"
+  expect mistake_with("Lan  | solder, Test\nHùng |", "") == "0: [workers] has no workers"
+}
+
+test "a damaged file is read or refused, without a panic" (position: u16, new_byte: u8?) {
+  var bytes = copy sample.bytes
+  at = Int(position) % bytes.size
+  if new_byte is some(byte) { bytes[at] = byte } else { bytes.truncate(at) }
+  _ = read_line(bytes.utf8_lossy()) catch mistake { expect not mistake.message.is_empty() }
+}

@@ -10,7 +10,7 @@ pub data Task {
   id: Text,
   name: Text = "",
   time: TaskTime,
-  after: List<Size> = [],  // its prerequisites, as positions in the line's tasks
+  after: List<Size> = [],   // its prerequisites, as positions in the line's tasks
   skills: List<Text> = [],  // all of which its worker needs
   equipment: Size? = none,  // a position in the line's equipment
 }
@@ -28,7 +28,11 @@ pub data Line {
   equipment: List<Equipment> = [],
   tasks: List<Task>,
   workers: List<Worker>,
-} where not tasks.is_empty(), every at, task in tasks { every earlier in task.after { earlier < at } }
+}
+  where not tasks.is_empty(),
+    every at, task in tasks {
+      every earlier in task.after { earlier < at }
+    }
 
 pub fn Worker.is_qualified_for(self, task: Task) -> Bool {
   claim result == every skill in task.skills { @skills.has(skill) }
@@ -39,4 +43,6 @@ pub fn Worker.is_qualified_for(self, task: Task) -> Bool {
 pub fn Equipment.machines_at(self, bench: Bench) -> Int { @benches.count(each => each == bench) }
 
 // Names a task in a message.
-pub fn Task.label(self) -> Text { if @name.is_empty() { @id } else { "{@id} ({@name})" } }
+pub fn Task.label(self) -> Text {
+  if @name.is_empty() { @id } else { "{@id} ({@name})" }
+}

@@ -21,7 +21,7 @@ pub fn rows(text: Str) -> List<Row> {
   for index, raw in text.trim_prefix("\u{feff}").lines() {
     line_number = index + 1
     line = unicode.trim(raw).replace("\t", " ")
-    if line.is_empty() or line.starts_with("#") { continue }
+    if line.is_empty() or is_comment(line, line_number) { continue }
     if line.char_list().any(c => c.is_unsafe_to_print()) {
       fail Mistake { line_number, message: "this line has a control character" }
     }
@@ -37,6 +37,18 @@ pub fn rows(text: Str) -> List<Row> {
   }
 
   found
+}
+
+// "#1 | Load the board | …" could be a task or a comment, and a wrong guess would lose the task.
+fn is_comment(line: Str, line_number: Int) -> Bool {
+  if line.starts_with("#") and not line.starts_with("# ") and line.contains("|") {
+    fail Mistake {
+      line_number,
+      message: "a name can't begin with #, and a comment needs a space after it",
+    }
+  }
+
+  line.starts_with("#")
 }
 
 fn read_heading(line: Str, line_number: Int) -> Section {

@@ -37,6 +37,11 @@ test "a row that doesn't fit is refused with its line" {
   }
 }
 
+test "a row that begins with # isn't silently dropped" {
+  expect rows("[workers]\n# Lan | solder\n#\n#night shift").is_empty()
+  expect rows("[workers]\n#1 | solder") fails Mistake { line_number: 2, .. }
+}
+
 expect items(" a, b c,,") == ["a", "b c"]
 expect items("").is_empty()
 

@@ -10,6 +10,11 @@ pub data Layout {
   crews: List<List<Size>>,  // for each station, positions in the line's workers
 }
 
+// Puts the steps in order. At one bench, the line's own order of tasks has prerequisites first.
+pub fn Layout.new(steps: [Step], take crews: List<List<Size>>) -> Layout {
+  Layout { route: steps.sorted_by(step => (step.bench, step.task)), crews }
+}
+
 pub fn Layout.steps_at(self, station: Int) -> List<Step> {
   @route.filter(step => step.station == station)
 }

@@ -140,8 +140,10 @@ fn Filler.grow(
         return used
       }
 
-      // Some of the quota is kept back, so that the stations don't all begin alike.
-      share = if candidates.is_empty() { quota - used } else { (quota - used + 1) * 2 / 3 }
+      // Some of the quota is kept back, so that the stations don't all begin alike. It's less
+      // further down, or a station of many tasks could never be searched in full.
+      kept_back = if candidates.is_empty() { 0 } else { (quota - used) / (3 + @picks.size) }
+      share = quota - used - kept_back
       unblocked_from = @ready.size
       @push(pick)
       var remaining = copy candidates

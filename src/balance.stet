@@ -1,0 +1,100 @@
+// Looks for the fastest plan, by trying target paces with wider and wider searches.
+import ./beam { Budget }
+import ./line { Line }
+import ./plan { Plan }
+import ./problem { Problem }
+
+// No plan is faster than the bound, so one that meets it is the best.
+pub data Balanced { plan: Plan, pace_bound: Int }
+
+pub type NoPlan = impossible | not_found
+
+// A slower target isn't always easier to meet, since it may no longer allow a station to be
+// doubled. But within a band of paces each task gets the same crew, so there it is.
+data Band { low: Int, high: Int }
+
+type Hunt { problem: Problem, best: Plan? = none }
+
+// Fails with an Obstacle or a NoPlan.
+pub fn balance(line: Line, effort: Int) -> Balanced {
+  var hunt = Hunt { problem: Problem(line) }, budget = Budget { left: effort }
+  any_pace = Band { low: hunt.problem.pace_bound, high: slowest_pace(line) }
+
+  // The first pass is quick, and is always finished, so that even a huge line gets a fair plan.
+  var width = 1, unlimited = Budget { left: Int.max_value() }
+  var open = hunt.narrow(any_pace, width, edit unlimited)
+  while hunt.best is none {
+    if open.low > open.high { fail NoPlan.impossible }
+    if budget.left <= 0 { fail NoPlan.not_found }
+    width *= 2
+    open = hunt.narrow(any_pace, width, edit budget)
+  }
+
+  var bands = split_by_crews(line, any_pace)
+  while not bands.is_empty() and budget.left > 0 {
+    width *= 2
+    for edit band in bands { band = hunt.narrow(band, width, edit budget) }
+    bands.retain(band => band.low <= hunt.worth_trying(band))
+  }
+
+  best = hunt.best else panic("a plan was found above")
+  Balanced { plan: best, pace_bound: min(best.pace, bands.first()?.low else best.pace) }
+}
+
+// No station can take longer than all the work and the longest walk.
+fn slowest_pace(line: Line) -> Int {
+  line.tasks.sum(task => task.time)
+    + 2 * line.floor.bench_count * line.floor.walk
+    + 2 * line.floor.cross
+}
+
+// Returns the bands from the fastest up.
+fn split_by_crews(line: Line, whole: Band) -> List<Band> {
+  var starts: List<Int> = [whole.low]
+  for task in line.tasks {
+    var people = 1
+    while Int(task.time).ceil_div(people) > whole.low {
+      starts.push(Int(task.time).ceil_div(people))
+      people += 1
+    }
+  }
+
+  starts.sort()
+  starts.dedup()
+  List.filled_by(starts.size, at => Band {
+    low: starts[at],
+    high: if at + 1 < starts.size { starts[at + 1] - 1 } else { whole.high },
+  })
+}
+
+// Returns the band's slowest pace that would beat the best plan so far.
+fn Hunt.worth_trying(self, band: Band) -> Int {
+  if @best is some(best) { min(band.high, best.pace - 1) } else { band.high }
+}
+
+// Tries the slowest useful pace of the band, and bisects if that can be met. Returns the part of
+// the band that hasn't been ruled out.
+fn Hunt.narrow(edit self, band: Band, width: Int, edit budget: Budget) -> Band {
+  var open = band, low = band.low, target = @worth_trying(band)
+  while low <= target and budget.left > 0 {
+    match beam.search(@problem, target, width, edit budget) {
+      :found(layout) => {
+        found = plan.check(@problem.line, layout) catch rule {
+          panic("the search broke the rule {rule.name}")
+        }
+
+        if found.pace > target { panic("the search missed its target") }
+        @best = found
+      }
+      :impossible => {
+        low = target + 1
+        open.low = low
+      }
+      :not_found => low = target + 1
+    }
+
+    target = (low + @worth_trying(band)) / 2
+  }
+
+  open
+}

@@ -1,0 +1,97 @@
+import random
+import ./floor { Bench, Floor }
+import ./line { Equipment, Task, Worker }
+import ./line_file
+import ./model
+
+const plenty = 100_000_000
+
+fn balanced(text: Str) -> Balanced { balance(line_file.read_line(text), plenty) }
+
+test "a faster target can be met where a slower one can't, by doubling" {
+  found = balanced(
+    "[line]\nshape|straight\nbenches|3\nwalk|1\n[tasks]\na||4|||\nb||10|a||\nc||4|b||\n[workers]\nAn|\nBình|"
+  )
+
+  expect found.plan.pace == 900 and found.pace_bound == 900
+  expect found.plan.layout.crews == [[0, 1]]
+}
+
+test "one solderer can't be on both sides of one tester, unless the line is a U" {
+  text = "[line]\nshape|straight\nbenches|4\nwalk|1\ncross|1\n[tasks]\na||4||solder|\nb||5|a|test|\nc||4|b|solder|\n[workers]\nAn|solder\nBình|test"
+  expect balanced(text) fails NoPlan.impossible
+  expect balanced(text.replace("straight", "u")).plan.pace == 1000
+}
+
+// Makes a line that's small enough for the model, with every feature often in play.
+fn small_line(seed: Int) -> Line {
+  var rng = random.new(seed)
+  bench_count = rng.between(1, 6)
+  unit = if rng.chance(0.5) { 1 } else { 50 }
+  floor = Floor {
+    shape: if rng.chance(0.6) { :u } else { :straight },
+    bench_count,
+    walk: rng.below(3) * unit,
+    cross: rng.below(3) * unit,
+  }
+
+  equipment = ["press", "tester"].map(name => Equipment {
+    name,
+    benches: List.filled_by(rng.between(1, 3), _ => Bench(rng.between(1, bench_count))),
+  })
+
+  tasks = List.filled_by(rng.between(1, 5), at => Task {
+    id: "t{at}",
+    time: rng.between(1, if rng.chance(0.25) { 40 } else { 12 }) * unit,
+    after: List.filled_by(at, earlier => Size(earlier)).filter(_ => rng.chance(0.5)),
+    skills: some_skills(0.2, edit rng),
+    equipment: if rng.chance(0.3) { Size(rng.below(2)) } else { none },
+  })
+
+  workers = List.filled_by(rng.between(2, 4), at => Worker {
+    name: "w{at}",
+    skills: some_skills(0.6, edit rng),
+    is_present: rng.chance(0.9),
+  })
+
+  Line { floor, max_crew: rng.between(1, 3), equipment, tasks, workers }
+}
+
+fn some_skills(chance: F64, edit rng: random.Rng) -> List<Text> {
+  skills: List<Text> = ["solder", "glue", "test"]
+  skills.filter(_ => rng.chance(chance))
+}
+
+fn expect_same_as_model(line: Line) {
+  expected = model.fastest_pace(line)
+  found = balance(line, plenty) catch e {
+    expect e is not NoPlan(:not_found)
+    expect expected is none
+    return
+  }
+
+  expect found.plan.pace == expected
+  expect found.pace_bound == expected
+}
+
+test "finds the fastest plan of a small line, or knows that there is none" (seed: u32) {
+  set_time_limit(120s)
+  expect_same_as_model(small_line(seed))
+}
+
+test "…and of a fixed thousand of them" {
+  set_time_limit(120s)
+  for seed in 0..1000 { expect_same_as_model(small_line(seed)) }
+}
+
+test "a search that is cut short gives a true bound" (seed: u32, effort: u16) {
+  set_time_limit(120s)
+  line = small_line(seed)
+  found = balance(line, effort) catch e {
+    expect e is NoPlan(:not_found) or model.fastest_pace(line) is none
+    return
+  }
+
+  expect model.fastest_pace(line) is some(fastest)
+    and found.pace_bound <= fastest <= found.plan.pace
+}

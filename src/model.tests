@@ -1,0 +1,142 @@
+// A slow and obvious planner, written from the rules in README.md, to compare the real one with. It
+// tries every bench for every task, every grouping of benches, and every place for every worker.
+// It calls none of the program's code.
+import ./line { Line }
+
+// Returns the pace of the fastest plan, or none if there's no plan.
+pub fn fastest_pace(line: Line) -> Int? {
+  var model = Model { line }
+  model.choose_benches([])
+  model.best
+}
+
+type Model { line: Line, best: Int? = none }
+
+// One station: its tasks, its time for a unit, and the pace of its slowest machine.
+data Job { tasks: List<Size>, time: Int, machine_pace: Int }
+
+fn Model.choose_benches(edit self, benches: List<Int>) {
+  if benches.size == @line.tasks.size {
+    @choose_stations(benches, Set.of(benches).keys().sorted(), [])
+    return
+  }
+
+  task = @line.tasks[benches.size]
+  for bench in 1..=@line.floor.bench_count {
+    if task.after.any(earlier => benches[earlier] > bench) { continue }
+    if task.equipment is some(kind) and machines(@line, kind, bench) == 0 { continue }
+    @choose_benches(benches + [bench])
+  }
+}
+
+// `owners` has a station for each of the first few benches in use.
+fn Model.choose_stations(edit self, benches: [Int], used: [Int], owners: List<Int>) {
+  station_count = (owners.max() else -1) + 1
+  if station_count > @line.workers.size { return }
+  if owners.size < used.size {
+    for station in 0..=station_count { @choose_stations(benches, used, owners + [station]) }
+    return
+  }
+
+  if paths_meet(@line, used, owners) { return }
+  jobs = List.filled_by(station_count, station => {
+    job_of(
+      @line,
+      benches,
+      used.filter(bench => owners[used.find(bench) else panic("it's in use")] == station),
+    )
+  })
+
+  if @best is some(best) and jobs.any(job => job.time >= best * @line.max_crew) { return }
+  var crews = List.filled(jobs.size, 0)
+  @choose_workers(jobs, 0, edit crews)
+}
+
+fn Model.choose_workers(edit self, jobs: [Job], next: Size, edit crews: List<Int>) {
+  if crews.count(people => people == 0) > @line.workers.size - next { return }
+  if next == @line.workers.size {
+    @judge(jobs, crews)
+    return
+  }
+
+  @choose_workers(jobs, next + 1, edit crews)
+  worker = @line.workers[next]
+  for station, job in jobs {
+    can_do = job.tasks.all(task => @line.tasks[task].skills.all(skill => worker.skills.has(skill)))
+    if worker.is_present and can_do and crews[station] < @line.max_crew {
+      crews[station] += 1
+      @choose_workers(jobs, next + 1, edit crews)
+      crews[station] -= 1
+    }
+  }
+}
+
+fn Model.judge(edit self, jobs: [Job], crews: [Int]) {
+  var pace = 0
+  for station, job in jobs {
+    pace = max(pace, max(job.time.ceil_div(crews[station]), job.machine_pace))
+  }
+
+  for station, job in jobs {
+    if job.tasks.all(task => @line.tasks[task].time <= (crews[station] - 1) * pace) { return }
+  }
+
+  @best = min(pace, @best else pace)
+}
+
+fn machines(line: Line, kind: Size, bench: Int) -> Int {
+  line.equipment[kind].benches.count(each => each == bench)
+}
+
+// Returns how far along and how far across a bench is, in walking time.
+fn spot(line: Line, bench: Int) -> (Int, Int) {
+  count = line.floor.bench_count
+  if is_coming_back(line, bench) {
+    ((count + 1 - bench) * line.floor.walk, line.floor.cross)
+  } else {
+    (bench * line.floor.walk, 0)
+  }
+}
+
+fn is_coming_back(line: Line, bench: Int) -> Bool {
+  line.floor.shape is :u and bench > (line.floor.bench_count + 1) / 2
+}
+
+// Someone walks past a colleague on the same arm, or two stations cross like an X.
+fn paths_meet(line: Line, used: [Int], owners: [Int]) -> Bool {
+  for a in 0..used.size {
+    for b in a + 1..used.size {
+      for c in b + 1..used.size {
+        if owners[a] != owners[c] or owners[a] == owners[b] { continue }
+        if is_coming_back(line, used[a]) == is_coming_back(line, used[c]) { return true }
+        if owners[c + 1..].has(owners[b]) { return true }
+      }
+    }
+  }
+
+  false
+}
+
+// The worker goes from bench to bench as the product does, and then back to the first.
+fn job_of(line: Line, benches: [Int], own: [Int]) -> Job {
+  var job = Job { tasks: [], time: 0, machine_pace: 0 }
+  for at, bench in own {
+    from = spot(line, bench)
+    to = spot(line, own[(at + 1) % own.size])
+    job.time += (from.0 - to.0).abs() + (from.1 - to.1).abs()
+
+    var busy = Map<Size, Int>()
+    for number, task in line.tasks {
+      if benches[number] != bench { continue }
+      job.tasks.push(number)
+      job.time += task.time
+      if task.equipment is some(kind) { busy.get_or_insert(kind, 0) += task.time }
+    }
+
+    for kind, time in busy {
+      job.machine_pace = max(job.machine_pace, time.ceil_div(machines(line, kind, bench)))
+    }
+  }
+
+  job
+}

@@ -1,0 +1,83 @@
+import ./line_file
+import ./plan { Layout }
+
+const sample = """
+  [line]
+  product | Đèn pin
+  shape   | u
+  benches | 6
+  walk    | 1
+  cross   | 1.5
+  [equipment]
+  Máy đo | 5
+  [tasks]
+  T1 | Lấy vỏ   | 3    |    |     |
+  T2 | Hàn dây  | 18.5 | T1 | hàn |
+  T3 | Đo sáng  | 8    | T2 |     | Máy đo
+  T4 | Đóng gói | 4.1  | T3 |     |
+  [workers]
+  An   |
+  Bình | hàn
+  Chi  | hàn
+  Dũng | hàn
+  Em   |
+  Giang |
+  """
+
+fn sample_plan() -> Plan {
+  var line = line_file.read_line(sample)
+  line.workers[3].is_present = false
+  steps = [
+    Step { task: 0, bench: 1, station: 0 },
+    Step { task: 1, bench: 2, station: 2 },
+    Step { task: 2, bench: 5, station: 1 },
+    Step { task: 3, bench: 6, station: 0 },
+  ]
+
+  plan.check(line, Layout(steps, [[0], [4], [1, 2]]))
+}
+
+test "the summary and the cards" {
+  expect report(Balanced { plan: sample_plan(), pace_bound: 1010 }) == """
+    Đèn pin
+    U-shaped line, 5 of 6 workers present
+    Absent: Dũng
+
+    Output: 356.4 units an hour
+    Pace: a unit every 10.10 s, set by station 1
+    No faster plan exists.
+    Free for other work: Giang
+
+    Station  Workers    Benches   Work  Walking   Pace
+          1  An         1, 6      7.10     3.00  10.10
+          2  Bình, Chi  2        18.50     0.00   9.25
+          3  Em         5         8.00     0.00   8.00
+
+    ------------------------------------------------------------------------
+    STATION 1: An
+    Serve both arms: one unit on the way out, then another on the way back.
+    Bench  Task  Seconds  What to do
+        1  T1       3.00  Lấy vỏ
+        6  T4       4.10  Đóng gói
+    Work 7.10 s + walking 3.00 s = 10.10 s
+
+    ------------------------------------------------------------------------
+    STATION 2: Bình, Chi
+    Take units in turn. Each of you does every task on your own unit.
+    Bench  Task  Seconds  What to do
+        2  T2      18.50  Hàn dây
+    Work 18.50 s + walking 0.00 s = 18.50 s each, so a unit every 9.25 s
+
+    ------------------------------------------------------------------------
+    STATION 3: Em
+    Bench  Task  Seconds  What to do
+        5  T3       8.00  Đo sáng [Máy đo]
+    Work 8.00 s + walking 0.00 s = 8.00 s
+
+    """
+}
+
+test "a plan that may not be the best says so" {
+  expect report(Balanced { plan: sample_plan(), pace_bound: 925 })
+    .contains("\nThis is the fastest plan found. None can be faster than 9.25 s.\n")
+}

@@ -183,6 +183,9 @@ fn Filler.columns_for(self, candidate: Candidate) -> List<Int?> {
   from = earliest else @first_column[Int(arm)]
   var columns = List<Int?>()
   for bench in line.equipment[kind].benches {
+    // A slow task needs a machine for each of its people. A station's other tasks take less than
+    // one pace in all, so a single machine keeps up with them.
+    if line.equipment[kind].machines_at(bench) < @target.people[task] { continue }
     column = line.floor.column_of(bench)
     if line.floor.arm_of(bench) == arm and from <= column <= @last_column[Int(arm)] {
       columns.push_unique(column)
@@ -207,26 +210,11 @@ fn Filler.with_pick(self, draft: Draft, pick: Pick, edit staffing: Staffing) -> 
   }
 
   if grown.load + @least_walking(grown) > @target.pace { return none }
-  if grown.people > 1 and not @machines_keep_up(pick) { return none }
 
   grown.pool = staffing.overlap(draft.pool, @problem.facts[pick.task].pool)
   is_same_crew = grown.pool == draft.pool and grown.people == draft.people and not @picks.is_empty()
   if not is_same_crew and staffing.room(@rota, grown.pool) < grown.people { return none }
   grown
-}
-
-fn Filler.machines_keep_up(self, pick: Pick) -> Bool {
-  line = @problem.line
-  (some(kind), some(column)) = (line.tasks[pick.task].equipment, pick.column) else return true
-  var busy = Int(line.tasks[pick.task].time)
-  for other in @picks {
-    task = line.tasks[other.task]
-    if task.equipment == kind and other.arm == pick.arm and other.column == column {
-      busy += task.time
-    }
-  }
-
-  busy <= @target.pace * line.equipment[kind].machines_at(line.floor.bench_at(pick.arm, column))
 }
 
 fn Filler.crossing(self, draft: Draft) -> Int {

@@ -51,6 +51,12 @@ test "a slow task doubles its station, which then has room for more" {
   expect_stations("shape|straight\n[tasks]\na||15|||\nb||5|a||\nc||5|b||", 1000, ["a@1 b@1 x2"])
 }
 
+test "a slow task is only doubled at a bench with two machines" {
+  expect_stations("shape|straight\n[equipment]\npress|1,3,3\n[tasks]\na||15|||press", 1000, [
+    "a@3 x2",
+  ])
+}
+
 test "a small quota is owned up to" {
   (stations, is_complete) =
     first_stations("shape|straight\n[tasks]\na||4|||\nb||4|||\nc||4|||", 800, quota: 1)

@@ -1,14 +1,16 @@
-// Writes a plan for people: a summary for the line leader, and then a card for each station.
+// Words the outcome for people: a summary for the line leader and a card for each station, or else
+// the reason that there is no plan.
 import unicode
-import ./balance { Balanced }
-import ./line { Line, Worker }
+import ./balance { Balanced, NoPlan }
+import ./line { Line, Task, Worker }
 import ./pace { Step }
 import ./plan { Plan }
+import ./problem { Obstacle }
 
 type Seconds = Decimal(2)
 type Units = Decimal(1)
 
-pub fn seconds(time: Int) -> Text { Seconds.units(time).text() }
+fn seconds(time: Int) -> Text { Seconds.units(time).text() }
 
 pub fn report(balanced: Balanced) -> Text {
   plan = balanced.plan
@@ -120,4 +122,35 @@ fn crew_names(plan: Plan, station: Size) -> Text {
   names(plan.layout.crews[station].map(worker => plan.line.workers[worker]))
 }
 
-pub fn names(workers: [Worker]) -> Text { workers.map(worker => worker.name).join(", ") }
+fn names(workers: [Worker]) -> Text { workers.map(worker => worker.name).join(", ") }
+
+pub fn obstacle(line: Line, found: Obstacle) -> Text {
+  match found {
+    :nobody_present => "no plan exists: nobody is present"
+    :nobody_qualified(tasks) => {
+      var text = "no plan exists: nobody present is qualified for"
+      for at in tasks { text.add("\n  {uncovered_task(line, line.tasks[at])}") }
+      text
+    }
+    :equipment_too_early(at, first_bench) => {
+      task = line.tasks[at]
+      machine = line.equipment[task.equipment else panic("only a machine can be too early")]
+      "no plan exists: {task.label()} can't be done before bench {first_bench}, because of its "
+        + "prerequisites' equipment, but there's no {machine.name} there or later"
+    }
+  }
+}
+
+fn uncovered_task(line: Line, task: Task) -> Text {
+  away = line.workers.filter(worker => worker.is_qualified_for(task))
+  who = if away.is_empty() { "no such worker is listed" } else { "absent: {names(away)}" }
+  "{task.label()}, which needs {task.skills.join(" and ")} ({who})"
+}
+
+pub fn no_plan(reason: NoPlan) -> Text {
+  match reason {
+    :impossible => "no plan exists: someone is qualified for each task, but with these people and "
+      + "benches the tasks can't be kept in order unless somebody walks past a colleague"
+    :not_found => "no plan was found, though one may exist: try a higher --effort"
+  }
+}

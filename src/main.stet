@@ -1,8 +1,9 @@
-// balance FILE
+// balance FILE [--absent NAMES] [--effort N]
 //
 // Reads a line from its file, divides the work, and prints the station cards.
 import cli
 import io
+import ./attendance
 import ./balance
 import ./line { Line }
 import ./line_file
@@ -12,10 +13,11 @@ import ./report
 // Divides a product's assembly tasks among the workers present, and prints station cards.
 data Options {
   file: cli.FileOrDash,  // the line's tasks, equipment and workers
+  absent: List<Text>,    // who is away today, with commas between the names
   effort: Effort = 1,    // search N times as long for a faster plan
 }
 
-Options is cli.Cli { file as "FILE" }
+Options is cli.Cli { file as "FILE", absent as "-a --absent NAMES" }
 
 type Effort = Int where 1 <= it <= 1_000_000
 
@@ -36,7 +38,14 @@ fn load(file: cli.FileOrDash) -> Line {
 }
 
 fn run(options: Options) {
-  line = load(options.file)
+  var line = load(options.file)
+  attendance.mark_absent(edit line.workers, options.absent) catch e {
+    fail Failure.bad_input(match e {
+      :unknown(name) => "--absent: there's no worker called \"{name}\""
+      :ambiguous(name, matches) => "--absent: \"{name}\" could be {matches.join(" or ")}"
+    })
+  }
+
   balanced = balance.balance(line, options.effort * unit_of_effort) catch e {
     fail Failure.no_plan(match e {
       problem.Obstacle(obstacle) => report.obstacle(line, obstacle)

@@ -44,6 +44,29 @@ test "plans a line from a file or from standard input" with scenarios {
   })
 }
 
+test "divides the work again when people are absent" with scenarios {
+  with_tool(() => {
+    result = run_command("torch.txt --absent hung")
+    expect result.stdout.starts_with("""
+      Straight line, 3 of 4 workers present
+      Absent: Hùng
+
+      Output: 300.0 units an hour
+      """)
+    expect result.stdout.contains("STATION 2: Lan\n")
+    expect run_command("torch.txt -a Lan -a Hùng,An") == refusal(
+      1,
+      "no plan exists: nobody present is qualified for\n  T2 (Solder), which needs solder (absent: Hùng, Lan)",
+    )
+    expect run_command("torch.txt -a an,hung,lan,duc")
+      == refusal(1, "no plan exists: nobody is present")
+    expect run_command("torch.txt -a Lam")
+      == refusal(2, "--absent: there's no worker called \"Lam\"")
+    expect run_command("- -a Hung", input: torch + "\nHưng |")
+      == refusal(2, "--absent: \"Hung\" could be Hùng or Hưng")
+  })
+}
+
 test "says why there is no plan" with scenarios {
   with_tool(() => {
     expect run_command("-", input: torch.replace("Đức  | test", "Đức |")) == refusal(

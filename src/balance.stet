@@ -4,6 +4,9 @@ import ./line { Line }
 import ./plan { Plan }
 import ./problem { Problem }
 
+// This takes about five seconds to use up.
+pub const usual_effort = 1_200_000_000
+
 // No plan is faster than the bound, so one that meets it is the best.
 pub data Balanced { plan: Plan, pace_bound: Int }
 

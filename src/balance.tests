@@ -95,3 +95,47 @@ test "a search that is cut short gives a true bound" (seed: u32, effort: u16) {
   expect model.fastest_pace(line) is some(fastest)
     and found.pace_bound <= fastest <= found.plan.pace
 }
+
+// Makes a line around a hidden plan, in which every station has exactly 30 s of work. Each worker
+// has a few of the skills, and a station's tasks need its own worker's.
+fn planted_line(seed: Int, station_count: Size, skill_count: Size) -> Line {
+  var rng = random.new(seed), tasks = List<Task>(), workers = List<Worker>()
+  var equipment = List<Equipment>()
+  all_skills = List.filled_by(skill_count, at => "skill {at}")
+  for station in 0..station_count {
+    skills = rng.sample(all_skills, skill_count * 2 / 5)
+    workers.push(Worker { name: "w{station}", skills })
+    var time_left = 300
+    while time_left > 0 {
+      time = min(time_left, rng.between(20, 140))
+      var task = Task { id: "t{tasks.size}", time: 10 * time, skills: rng.sample(skills, 1) }
+      for _ in 0..min(2, tasks.size) {
+        task.after.push_unique(tasks.size - 1 - rng.below(min(8, tasks.size)))
+      }
+
+      if time_left == 300 and station % 5 == 2 {
+        task.equipment = equipment.size
+        equipment.push(Equipment { name: "m{station}", benches: [Bench(1 + station * 4 / 3)] })
+      }
+
+      tasks.push(task)
+      time_left -= time
+    }
+  }
+
+  rng.shuffle(edit workers)
+  floor = Floor { shape: :straight, bench_count: station_count * 4 / 3, walk: 80, cross: 120 }
+  Line { floor, equipment, tasks, workers }
+}
+
+test "finds the hidden perfect plan of a line of 12" {
+  set_time_limit(120s)
+  var line = planted_line(each(1..=3), 12, 5)
+  line.floor.shape = each(:straight, :u)
+  expect balance(line, usual_effort).plan.pace == 3000
+}
+
+test "comes within a tenth of it with 25 people and 20 scarce skills, on a twelfth of the usual effort" {
+  set_time_limit(120s)
+  expect balance(planted_line(each(1..=3), 25, 20), plenty).plan.pace <= 3300
+}

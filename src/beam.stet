@@ -15,10 +15,13 @@ pub type Outcome = found(Layout) | impossible | not_found
 pub data Budget { left: Int }
 
 // How many ways to fill a station are tried, for each partial plan that the beam has room for.
-const tries_per_plan = 24
+const tries_per_plan = 48
 
-// How much a shortage of people or benches counts against a partial plan, beside its load.
+// Beside the load that it has left, a partial plan is judged by how short it is of people or
+// benches, and by whether it has kept the versatile people. The weights were found by trial on
+// made-up lines.
 const strain_weight = 0.1
+const cover_weight = 0.5
 
 data Partial { progress: Progress, stations: List<Frozen<Station>>, cost: F64 }
 
@@ -64,8 +67,7 @@ pub fn search(problem: Problem, target_pace: Int, width: Int, edit budget: Budge
           return :found(layout_of(partial.stations + [Frozen.of(station)], staffing, progress.rota))
         }
 
-        strain = progress.strain(problem, target, edit staffing) else continue
-        cost = F64(progress.load_left[0]) + strain_weight * strain
+        cost = cost_of(progress, problem, target, edit staffing) else continue
         if beam.admits(progress, cost) {
           beam.add(Partial { progress, stations: partial.stations + [Frozen.of(station)], cost })
         }
@@ -81,6 +83,15 @@ pub fn search(problem: Problem, target_pace: Int, width: Int, edit budget: Budge
   }
 
   if is_complete { :impossible } else { :not_found }
+}
+
+// Returns none for a dead end.
+fn cost_of(progress: Progress, problem: Problem, target: Target, edit staffing: Staffing) -> F64? {
+  strain = try progress.strain(problem, target, edit staffing)
+
+  // A worker is valued at the bound and not the target, which at first is far too slow.
+  cover = progress.cover(problem, edit staffing) * F64(problem.pace_bound)
+  F64(progress.load_left[0]) + strain_weight * strain - cover_weight * cover
 }
 
 fn Beam.admits(edit self, progress: Progress, cost: F64) -> Bool {

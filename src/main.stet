@@ -21,9 +21,6 @@ Options is cli.Cli { file as "FILE", absent as "-a --absent NAMES" }
 
 type Effort = Int where 1 <= it <= 1_000_000
 
-// This takes a few seconds.
-const unit_of_effort = 600_000_000
-
 // Each holds the message for the user.
 type Failure = no_plan(Text) | bad_input(Text) | output_lost(Text)
 
@@ -46,7 +43,7 @@ fn run(options: Options) {
     })
   }
 
-  balanced = balance.balance(line, options.effort * unit_of_effort) catch e {
+  balanced = balance.balance(line, options.effort * balance.usual_effort) catch e {
     fail Failure.no_plan(match e {
       problem.Obstacle(obstacle) => report.obstacle(line, obstacle)
       balance.NoPlan(reason) => report.no_plan(reason)

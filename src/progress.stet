@@ -88,6 +88,18 @@ fn strain_on(needed: Int, available: Int) -> F64? {
   F64(needed) * (F64(needed) / F64(available)).powi(2)
 }
 
+// Returns how many more people could take on a piece of the skilled work that's left, on average.
+pub fn Progress.cover(self, problem: Problem, edit staffing: Staffing) -> F64 {
+  var work = 0.0, covered = 0.0
+  for at in 1..problem.pools.size {
+    if @work_left[at] == 0 { continue }
+    work += F64(@work_left[at])
+    covered += F64(@work_left[at]) * F64(staffing.room(@rota, problem.pools[at]))
+  }
+
+  if work > 0.0 { covered / work } else { F64(staffing.room(@rota, problem.pools[0])) }
+}
+
 // Returns the highest outward bench and the lowest homeward bench that the next station can use,
 // and still leave each stretch enough benches for its load.
 pub fn Progress.reach(self, problem: Problem, target: Target) -> (Int, Int) {

@@ -116,12 +116,12 @@ fn Staffing.fill(edit self, edit places: Places, pool: Pool, wanted: Int) -> Int
   @effort += places.size
   var asked = BitSet.new()
   while filled < wanted and recruit(@pools, edit places, pool, edit asked) {
-    @effort += asked.count() * places.size
+    @effort += asked.count() * places.size / 4
     filled += 1
     asked.clear()
   }
 
-  @effort += asked.count() * places.size
+  @effort += asked.count() * places.size / 4
   filled
 }
 

@@ -1,8 +1,9 @@
 // Looks for the fastest plan, by trying target paces with wider and wider searches.
 import ./beam { Budget }
 import ./line { Line }
-import ./plan { Plan }
+import ./plan { Layout, Plan }
 import ./problem { Problem }
+import ./tidy
 
 // This takes about five seconds to use up.
 pub const usual_effort = 1_200_000_000
@@ -40,7 +41,8 @@ pub fn balance(line: Line, effort: Int) -> Balanced {
     bands.retain(band => band.low <= hunt.worth_trying(band))
   }
 
-  best = hunt.best else panic("a plan was found above")
+  found = hunt.best else panic("a plan was found above")
+  best = checked(line, tidy.tidy(hunt.problem, found), found.pace)
   Balanced { plan: best, pace_bound: min(best.pace, bands.first()?.low else best.pace) }
 }
 
@@ -81,14 +83,7 @@ fn Hunt.narrow(edit self, band: Band, width: Int, edit budget: Budget) -> Band {
   var open = band, low = band.low, target = @worth_trying(band)
   while low <= target and budget.left > 0 {
     match beam.search(@problem, target, width, edit budget) {
-      :found(layout) => {
-        found = plan.check(@problem.line, layout) catch rule {
-          panic("the search broke the rule {rule.name}")
-        }
-
-        if found.pace > target { panic("the search missed its target") }
-        @best = found
-      }
+      :found(layout) => @best = checked(@problem.line, layout, target)
       :impossible => {
         low = target + 1
         open.low = low
@@ -100,4 +95,11 @@ fn Hunt.narrow(edit self, band: Band, width: Int, edit budget: Budget) -> Band {
   }
 
   open
+}
+
+// A layout that fails here is a bug in this program, and not a line that has no plan.
+fn checked(line: Line, layout: Layout, promised_pace: Int) -> Plan {
+  found = plan.check(line, layout) catch rule { panic("a layout broke the rule {rule.name}") }
+  if found.pace > promised_pace { panic("a layout is slower than it was meant to be") }
+  found
 }

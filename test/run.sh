@@ -21,7 +21,16 @@ expect_text() {
 charger=$(dirname "$0")/../examples/charger.txt
 
 expect_exit 0 "$PROGRAM" "$charger"
-expect_text out 'units an hour'
+expect_text out 'Output: 184.6 units an hour'
+
+# The example in README.md.
+expect_exit 0 "$PROGRAM" "$charger" --absent hung,lan,tuan
+expect_text out 'Absent: Hùng, Lan, Tuấn'
+expect_text out 'Output: 175.6 units an hour'
+expect_text out 'No faster plan exists.'
+
+expect_exit 1 "$PROGRAM" "$charger" --absent Dũng,Khoa
+expect_text err 'T08 (Wave solder), which needs wave (absent: Dũng, Khoa)'
 
 expect_exit 2 "$PROGRAM" missing
 expect_text err 'no such file or folder'

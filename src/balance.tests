@@ -23,10 +23,10 @@ test "one solderer can't be on both sides of one tester, unless the line is a U"
   expect balanced(text.replace("straight", "u")).plan.pace == 1000
 }
 
-// Makes a line that's small enough for the model, with every feature often in play.
-fn small_line(seed: Int) -> Line {
+// Makes a line with every feature often in play. At a scale of 1, it's small enough for the model.
+fn random_line(seed: Int, scale: Int = 1) -> Line {
   var rng = random.new(seed)
-  bench_count = rng.between(1, 6)
+  bench_count = rng.between(1, 6 * scale)
   unit = if rng.chance(0.5) { 1 } else { 50 }
   floor = Floor {
     shape: if rng.chance(0.6) { :u } else { :straight },
@@ -40,15 +40,15 @@ fn small_line(seed: Int) -> Line {
     benches: List.filled_by(rng.between(1, 3), _ => Bench(rng.between(1, bench_count))),
   })
 
-  tasks = List.filled_by(rng.between(1, 5), at => Task {
+  tasks = List.filled_by(rng.between(1, 5 * scale), at => Task {
     id: "t{at}",
     time: rng.between(1, if rng.chance(0.25) { 40 } else { 12 }) * unit,
-    after: List.filled_by(at, earlier => Size(earlier)).filter(_ => rng.chance(0.5)),
+    after: List.filled_by(at, earlier => Size(earlier)).filter(_ => rng.chance(0.5 / F64(scale))),
     skills: some_skills(0.2, edit rng),
     equipment: if rng.chance(0.3) { Size(rng.below(2)) } else { none },
   })
 
-  workers = List.filled_by(rng.between(2, 4), at => Worker {
+  workers = List.filled_by(rng.between(2, 4 * scale), at => Worker {
     name: "w{at}",
     skills: some_skills(0.6, edit rng),
     is_present: rng.chance(0.9),
@@ -76,17 +76,17 @@ fn expect_same_as_model(line: Line) {
 
 test "finds the fastest plan of a small line, or knows that there is none" (seed: u32) {
   set_time_limit(120s)
-  expect_same_as_model(small_line(seed))
+  expect_same_as_model(random_line(seed))
 }
 
 test "…and of a fixed thousand of them" {
   set_time_limit(120s)
-  for seed in 0..1000 { expect_same_as_model(small_line(seed)) }
+  for seed in 0..1000 { expect_same_as_model(random_line(seed)) }
 }
 
 test "a search that is cut short gives a true bound" (seed: u32, effort: u16) {
   set_time_limit(120s)
-  line = small_line(seed)
+  line = random_line(seed)
   found = balance(line, effort) catch e {
     expect e is NoPlan(:not_found) or model.fastest_pace(line) is none
     return
@@ -94,6 +94,23 @@ test "a search that is cut short gives a true bound" (seed: u32, effort: u16) {
 
   expect model.fastest_pace(line) is some(fastest)
     and found.pace_bound <= fastest <= found.plan.pace
+}
+
+// `balance` panics if the search or the tidying breaks a rule.
+test "on larger lines, a quick search and a longer one never contradict each other" (seed: u32) {
+  set_time_limit(120s)
+  line = random_line(seed, scale: 4)
+  longer = balance(line, 1_000_000) catch e {
+    if e is not NoPlan(:not_found) { expect balance(line, 0) fails _ }
+    return
+  }
+
+  quick = balance(line, 0) catch e {
+    expect e is NoPlan(:not_found)
+    return
+  }
+
+  expect quick.pace_bound <= longer.pace_bound <= min(longer.plan.pace, quick.plan.pace)
 }
 
 // Makes a line around a hidden plan, in which every station has exactly 30 s of work. Each worker

@@ -150,7 +150,7 @@ fn uncovered_task(line: Line, task: Task) -> Text {
 pub fn no_plan(reason: NoPlan) -> Text {
   match reason {
     :impossible => "no plan exists: someone is qualified for each task, but with these people and "
-      + "benches the tasks can't be kept in order unless somebody walks past a colleague"
+      + "benches the tasks can't be kept in order unless two stations share a bench or cross paths"
     :not_found => "no plan was found, though one may exist: try a higher --effort"
   }
 }

@@ -24,3 +24,23 @@ The spec is a brief, so these were decided without the owner.
 6. The pace is that of the slowest station, with its walking, and the hourly output never promises
    more than any station can make.
 7. A station is doubled up only where one task is too slow for fewer people.
+
+## Other rules
+- Case doesn't matter in ids, names and skills, and nor does how an accent was typed. None may hold a
+  comma or a `|`, and an id or a name can't begin with `#`.
+- Every row needs all its cells, even the empty ones. Sections and tasks can come in any order.
+- A time has at most two decimals and is at most a day, a task takes more than 0 s, and a line has at
+  most 100,000 benches.
+- `--absent` can be repeated. A name can be typed without accents if that fits just one worker, but a
+  worker with exactly the typed name comes first. An unknown name is refused.
+- With an odd number of benches, the extra one is at the bend of the U, on the outward arm.
+- A station's walk is twice the distance along the line between its furthest benches, plus two
+  crossings if it's on both arms.
+- A task is done at one bench, so machines at different benches can't share it.
+- The pace is rounded up to a hundredth of a second, and the output down to a tenth of a unit.
+- Once the pace is found, tasks are moved to cut walking and then to even out the stations. Workers
+  that the plan doesn't use are listed as free for other work.
+- Cards are numbered in the order that the product first reaches them.
+- If any task has nobody qualified, there's no plan. All such tasks are listed, with the absent
+  workers who could do them.
+- The same file and options always give the same plan, on any computer.

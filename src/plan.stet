@@ -156,17 +156,12 @@ pub proof fn no_task_comes_too_early(plan: Plan, first: Size, second: Size) {
     first < second and route[first].bench <= route[second].bench
   }
 
+  // The prerequisite is done before `second`. If `first` came later, it would be done twice.
   task = route[first].task
   if plan.line.tasks[route[second].task].after.has(task) {
     prove route[..second].any(step => step.task == task)
-    prove 0 <= task < plan.line.tasks.size
     prove times_done(route, task) == 1
-    if first >= second {
-      prove route == route[..second] + route[second..]
-      count_join(route[..second], route[second..], step => step.task == task)
-      prove route[second..][first - second].task == task
-      prove route[second..].count(step => step.task == task) >= 1
-    }
+    if first >= second { prove route[second..].count(step => step.task == task) >= 1 }
   }
 }
 
@@ -183,11 +178,7 @@ pub proof fn no_station_is_asked_for_more_than_an_hour(plan: Plan, station: Size
     + plan.line.floor.round_trip(steps.map(step => step.bench))
   claim pace.tenths_per_hour(plan.pace) * one_unit <= 10 * 360_000 * plan.layout.crews[station].size
 
-  timing = plan.timings[station]
   people = plan.layout.crews[station].size
-  prove one_unit == timing.work + timing.walking
-  prove one_unit <= timing.pace * people
-  prove one_unit <= plan.pace * people
   output = pace.tenths_per_hour(plan.pace)
   prove output * one_unit <= output * plan.pace * people
 }

@@ -55,6 +55,29 @@ pub spec fn Floor.distance(self, from: Bench, to: Bench) -> Int {
   if @arm_of(from) == @arm_of(to) { along } else { along + @cross }
 }
 
+// The time to walk from the first of these benches to each of the others in turn.
+spec fn Floor.path(self, benches: [Bench]) -> Int {
+  if benches.size < 2 { return 0 }
+  last = benches.size - 1
+  @path(benches[..last]) + @distance(benches[last - 1], benches[last])
+}
+
+// The same, and then back to the first.
+pub spec fn Floor.tour(self, benches: [Bench]) -> Int {
+  if benches.is_empty() {
+    0
+  } else {
+    @path(benches) + @distance(benches[benches.size - 1], benches[0])
+  }
+}
+
+// The way there and back along the line between two of a station's benches, and two crossings if
+// it's on both arms.
+pub spec fn Floor.round_between(self, benches: [Bench], from: Bench, to: Bench) -> Int {
+  crosses = any bench in benches { @arm_of(bench) != @arm_of(benches[0]) }
+  2 * (@column_of(to) - @column_of(from)) * @walk + if crosses { 2 * @cross } else { 0 }
+}
+
 // Returns the time of one round that visits all of these benches and ends where it began.
 pub fn Floor.round_trip(self, benches: [Bench]) -> Int {
   claim result >= 0
@@ -67,12 +90,33 @@ pub fn Floor.round_trip(self, benches: [Bench]) -> Int {
   // Someone who stays at one bench isn't charged for walking.
   claim if every bench in benches { bench == benches[0] } { result == 0 }
 
+  // It's exactly the round between the two that are furthest apart.
+  claim every from in benches {
+    every to in benches { result >= @round_between(benches, from, to) }
+  }
+
+  claim benches.is_empty() or any from in benches {
+    any to in benches { result == @round_between(benches, from, to) }
+  }
+
+  // Nobody is charged for more than it takes to walk to each bench in turn, in whatever order.
+  claim result <= @tour(benches)
+
   first = benches.first() else return 0
   var nearest = @column_of(first), furthest = nearest, crosses = false
   for at, bench in benches {
     invariant every seen in benches[..at] {
       nearest <= @column_of(seen) <= furthest and (crosses or @arm_of(seen) == @arm_of(first))
     }
+
+    invariant nearest == @column_of(first)
+      or any seen in benches[..at] { nearest == @column_of(seen) }
+    invariant furthest == @column_of(first)
+      or any seen in benches[..at] { furthest == @column_of(seen) }
+    invariant crosses == any seen in benches[..at] { @arm_of(seen) != @arm_of(first) }
+    invariant nearest <= @column_of(first) <= furthest
+    invariant 2 * (furthest - nearest) * @walk + (if crosses { 2 * @cross } else { 0 })
+      <= @tour(benches[..at])
 
     nearest = min(nearest, @column_of(bench))
     furthest = max(furthest, @column_of(bench))

@@ -32,7 +32,8 @@ pub data Line {
   where not tasks.is_empty(),
     every at, task in tasks {
       every earlier in task.after { earlier < at }
-    }
+    },
+    every task in tasks { task.equipment is not some(kind) or kind < equipment.size }
 
 pub fn Worker.is_qualified_for(self, task: Task) -> Bool {
   claim result == every skill in task.skills { @skills.has(skill) }

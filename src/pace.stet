@@ -16,30 +16,69 @@ pub data Timing {
 
 pub const hour = 60 * 60 * 100
 
+// A crew's work and walking for one unit.
+pub spec fn unit_time(line: Line, steps: [Step]) -> Int {
+  steps.sum(step => line.tasks[step.task].time)
+    + line.floor.round_trip(steps.map(step => step.bench))
+}
+
+// How long one unit occupies the machines of this kind at this bench.
+pub spec fn machine_time(line: Line, steps: [Step], kind: Size, bench: Bench) -> Int {
+  steps.sum(step => {
+    task = line.tasks[step.task]
+    if step.bench == bench and task.equipment == kind { Int(task.time) } else { 0 }
+  })
+}
+
+// A machine takes one unit at a time.
+pub spec fn machines_keep_up(line: Line, steps: [Step], step: Step, pace: Int) -> Bool {
+  line.tasks[step.task].equipment is not some(kind)
+    or machine_time(line, steps, kind, step.bench)
+      <= pace * line.equipment[kind].benches.count_of(step.bench)
+}
+
+// At this pace, the crew has time for its work and its walking, and no machine falls behind.
+pub spec fn keeps_up(line: Line, steps: [Step], people: Int, pace: Int) -> Bool {
+  unit_time(line, steps) <= pace * people
+    and every step in steps { machines_keep_up(line, steps, step, pace) }
+}
+
 // Times a station that has these steps and this many people.
 pub fn station_timing(line: Line, steps: [Step], people: Int) -> Timing {
   require people >= 1
   claim result.work == steps.sum(step => line.tasks[step.task].time)
   claim result.walking == line.floor.round_trip(steps.map(step => step.bench))
 
-  // The crew can keep up, walking included, and so can each machine.
-  claim result.pace * people >= result.work + result.walking
-  claim every step in steps { result.pace >= machine_pace(line, steps, step) }
-
-  // One of them couldn't go a hundredth of a second faster.
-  claim (result.pace - 1) * people < result.work + result.walking
-    or any step in steps { result.pace == machine_pace(line, steps, step) }
+  // The station can keep up, and couldn't go a hundredth of a second faster.
+  claim keeps_up(line, steps, people, result.pace)
+  claim not keeps_up(line, steps, people, result.pace - 1)
 
   work = steps.sum(step => line.tasks[step.task].time)
   walking = line.floor.round_trip(steps.map(step => step.bench))
   var pace = (work + walking).ceil_div(people)
-  for step in steps { pace = max(pace, machine_pace(line, steps, step)) }
+  for at, step in steps {
+    invariant pace * people >= work + walking
+    invariant every done in steps[..at] { machines_keep_up(line, steps, done, pace) }
+    invariant (pace - 1) * people < work + walking
+      or any done in steps[..at] { not machines_keep_up(line, steps, done, pace - 1) }
+
+    pace = max(pace, machine_pace(line, steps, step))
+  }
+
   Timing { work, walking, pace }
 }
 
 // Returns the fastest pace that this step's machines allow, or 0 if it needs none. More people
 // don't make a machine any faster.
 pub fn machine_pace(line: Line, steps: [Step], step: Step) -> Int {
+  claim if line.tasks[step.task].equipment is none {
+    result == 0
+  } else {
+    every pace: Int {
+      machines_keep_up(line, steps, step, pace) == (pace >= result)
+    }
+  }
+
   kind = line.tasks[step.task].equipment else return 0
   busy = steps.sum(other => {
     task = line.tasks[other.task]

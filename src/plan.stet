@@ -56,8 +56,17 @@ pub type Plan {
       and timing.work + timing.walking <= timing.pace * @layout.crews[station].size
       and timing == @layout.timing(@line, station)
   }
+  claim every station, timing in @timings {
+    keeps_up(@line, @layout, station, timing.pace)
+      and not keeps_up(@line, @layout, station, timing.pace - 1)
+  }
   claim every timing in @timings { timing.pace <= @pace }
   claim any timing in @timings { timing.pace == @pace }
+
+spec fn keeps_up(line: Line, layout: Layout, station: Size, target: Int) -> Bool {
+  steps = layout.route.filter(step => step.station == station)
+  pace.keeps_up(line, steps, layout.crews[station].size, target)
+}
 
 // Fails with the first rule that the layout breaks.
 pub fn check(line: Line, layout: Layout) -> Plan {
@@ -147,6 +156,29 @@ fn doubles_only_for_slow_tasks(line: Line, layout: Layout, slowest: Int) -> Bool
 }
 
 // What follows is the harm that those rules are there to prevent, from the floor's point of view.
+// None of these claims calls the functions above, so a slip in one of those can't change them too.
+
+pub proof fn no_task_is_lost(plan: Plan, task: Size) {
+  require task < plan.line.tasks.size
+  claim any step in plan.layout.route {
+    step.task == task and step.station < plan.layout.crews.size
+  }
+
+  prove times_done(plan.layout.route, task) == 1
+  prove any step in plan.layout.route { step.task == task }
+}
+
+pub proof fn no_task_is_done_twice(plan: Plan, first: Size, second: Size) {
+  require first < second < plan.layout.route.size
+
+  spec route = plan.layout.route
+  claim route[first].task != route[second].task
+
+  task = route[first].task
+  prove times_done(route, task) == 1
+  prove route[..second].count(step => step.task == task) >= 1
+  if route[second].task == task { prove route[second..].count(step => step.task == task) >= 1 }
+}
 
 pub proof fn no_task_comes_too_early(plan: Plan, first: Size, second: Size) {
   require first < plan.layout.route.size, second < plan.layout.route.size
@@ -165,9 +197,93 @@ pub proof fn no_task_comes_too_early(plan: Plan, first: Size, second: Size) {
   }
 }
 
+pub proof fn nobody_lacks_a_skill(plan: Plan, step: Step) {
+  require plan.layout.route.has(step)
+  claim every worker in plan.layout.crews[step.station] {
+    every skill in plan.line.tasks[step.task].skills { plan.line.workers[worker].skills.has(skill) }
+  }
+}
+
+pub proof fn no_station_is_empty_or_overfull(plan: Plan) {
+  claim every crew in plan.layout.crews { 1 <= crew.size <= plan.line.max_crew }
+}
+
+pub proof fn nobody_absent_is_counted_on(plan: Plan, worker: Size) {
+  require worker < plan.line.workers.size, not plan.line.workers[worker].is_present
+  claim every crew in plan.layout.crews { not crew.has(worker) }
+}
+
+pub proof fn nobody_is_at_two_stations(plan: Plan, a: Size, b: Size, worker: Size) {
+  require a < b < plan.layout.crews.size
+  claim not (plan.layout.crews[a].has(worker) and plan.layout.crews[b].has(worker))
+}
+
+pub proof fn nobody_counts_as_two_people(plan: Plan, station: Size, a: Size, b: Size) {
+  require station < plan.layout.crews.size, a < b < plan.layout.crews[station].size
+
+  spec crew = plan.layout.crews[station]
+  claim crew[a] != crew[b]
+
+  worker = crew[a]
+  prove crew.count(other => other == worker) == 1
+  prove crew[..b].count(other => other == worker) >= 1
+  if crew[b] == worker { prove crew[b..].count(other => other == worker) >= 1 }
+}
+
+pub proof fn no_task_is_away_from_its_machine(plan: Plan, step: Step) {
+  require plan.layout.route.has(step)
+  claim step.bench <= plan.line.floor.bench_count
+  claim if plan.line.tasks[step.task].equipment is some(kind) {
+    any bench in plan.line.equipment[kind].benches { bench == step.bench }
+  }
+}
+
 pub proof fn no_bench_is_shared(plan: Plan, a: Step, b: Step) {
   require plan.layout.route.has(a), plan.layout.route.has(b)
   claim if a.bench == b.bench { a.station == b.station }
+}
+
+pub proof fn nobody_reaches_past_a_colleague(plan: Plan, a: Step, between: Step, b: Step) {
+  require plan.layout.route.has(a), plan.layout.route.has(between), plan.layout.route.has(b)
+  require a.bench < between.bench < b.bench, a.station == b.station
+  claim if plan.line.floor.arm_of(a.bench) == plan.line.floor.arm_of(b.bench) {
+    between.station == a.station
+  }
+}
+
+// Two stations whose benches alternate would cross like an X.
+pub proof fn no_paths_cross(plan: Plan, a: Step, b: Step, c: Step, d: Step) {
+  require plan.layout.route.has(a), plan.layout.route.has(b)
+  require plan.layout.route.has(c), plan.layout.route.has(d)
+  require a.bench < b.bench < c.bench < d.bench
+  claim if a.station == c.station and b.station == d.station { a.station == b.station }
+}
+
+pub proof fn nobody_is_added_without_need(plan: Plan, station: Size) {
+  require station < plan.layout.crews.size
+
+  spec others = plan.layout.crews[station].size - 1
+  claim any step in plan.layout.route {
+    step.station == station and plan.line.tasks[step.task].time > others * plan.pace
+  }
+}
+
+pub proof fn no_station_falls_behind(plan: Plan, station: Size) {
+  require station < plan.layout.crews.size
+  claim keeps_up(plan.line, plan.layout, station, plan.pace)
+
+  prove keeps_up(plan.line, plan.layout, station, plan.timings[station].pace)
+  prove plan.timings[station].pace <= plan.pace
+}
+
+pub proof fn the_pace_is_no_slower_than_it_has_to_be(plan: Plan) {
+  claim any station in 0..plan.layout.crews.size {
+    not keeps_up(plan.line, plan.layout, station, plan.pace - 1)
+  }
+
+  if plan.timings.find_where(timing => timing.pace == plan.pace) is some(station) {
+    prove not keeps_up(plan.line, plan.layout, station, plan.pace - 1)
+  }
 }
 
 pub proof fn no_station_is_asked_for_more_than_an_hour(plan: Plan, station: Size) {

@@ -6,8 +6,34 @@ import ./sheet
 
 pub type NameProblem = unknown(name: Text) | ambiguous(name: Text, matches: List<Text>)
 
+spec fn goes_by(own: Str, typed: Str) -> Bool {
+  unicode.name_key(own) == unicode.name_key(typed)
+    or without_accents(own) == unicode.name_key(typed)
+}
+
 // Each entry is a name, or several with commas between them.
 pub fn mark_absent(edit workers: List<Worker>, entries: [Text]) {
+  // Nobody is added, dropped, given a skill or brought back.
+  claim workers.size == (old workers).size
+  claim every at, before in old workers {
+    workers[at] == Worker { ..before, is_present: before.is_present and workers[at].is_present }
+  }
+
+  // Each name that was typed marks someone who goes by it, and nobody else is marked.
+  claim if succeeds {
+    every entry in entries {
+      every name in sheet.items(entry) {
+        any worker in workers { goes_by(worker.name, name) and not worker.is_present }
+      }
+    }
+  }
+
+  claim every at, before in old workers {
+    workers[at] == before or any entry in entries {
+      any name in sheet.items(entry) { goes_by(before.name, name) }
+    }
+  }
+
   for entry in entries {
     for name in sheet.items(entry) { workers[find_worker(workers, name)].is_present = false }
   }
@@ -16,6 +42,19 @@ pub fn mark_absent(edit workers: List<Worker>, entries: [Text]) {
 // A name can be typed without its accents. But accents that were typed are never overlooked, since
 // Hùng and Hưng are different people.
 fn find_worker(workers: [Worker], name: Str) -> Size {
+  spec typed = unicode.name_key(name)
+  claim if succeeds {
+    result < workers.size and goes_by(workers[result].name, name)
+  }
+
+  // Either it's their exact name, or it's nobody's, and nobody else could be meant.
+  claim if succeeds and unicode.name_key(workers[result].name) != typed {
+    every at, worker in workers {
+      unicode.name_key(worker.name) != typed
+        and (without_accents(worker.name) == typed) == (at == result)
+    }
+  }
+
   key = unicode.name_key(name)
   if workers.find_where(worker => unicode.name_key(worker.name) == key) is some(at) { return at }
 

@@ -21,6 +21,11 @@ type Hunt { problem: Problem, best: Plan? = none }
 
 // Fails with an Obstacle or a NoPlan.
 pub fn balance(line: Line, effort: Int) -> Balanced {
+  // The plan was checked against this very line, with its absences.
+  claim if succeeds {
+    result.plan.line == line and result.pace_bound <= result.plan.pace
+  }
+
   var hunt = Hunt { problem: Problem(line) }, budget = Budget { left: effort }
   any_pace = Band { low: hunt.problem.pace_bound, high: slowest_pace(line) }
 

@@ -1,4 +1,5 @@
 import random
+import ./drawn { random_line }
 import ./floor { Bench, Floor }
 import ./line { Equipment, Task, Worker }
 import ./line_file
@@ -21,45 +22,6 @@ test "one solderer can't be on both sides of one tester, unless the line is a U"
   text = "[line]\nshape|straight\nbenches|4\nwalk|1\ncross|1\n[tasks]\na||4||solder|\nb||5|a|test|\nc||4|b|solder|\n[workers]\nAn|solder\nBình|test"
   expect balanced(text) fails NoPlan.impossible
   expect balanced(text.replace("straight", "u")).plan.pace == 1000
-}
-
-// Makes a line with every feature often in play. At a scale of 1, it's small enough for the model.
-fn random_line(seed: Int, scale: Int = 1) -> Line {
-  var rng = random.new(seed)
-  bench_count = rng.between(1, 6 * scale)
-  unit = if rng.chance(0.5) { 1 } else { 50 }
-  floor = Floor {
-    shape: if rng.chance(0.6) { :u } else { :straight },
-    bench_count,
-    walk: rng.below(3) * unit,
-    cross: rng.below(3) * unit,
-  }
-
-  equipment = ["press", "tester"].map(name => Equipment {
-    name,
-    benches: List.filled_by(rng.between(1, 3), _ => Bench(rng.between(1, bench_count))),
-  })
-
-  tasks = List.filled_by(rng.between(1, 5 * scale), at => Task {
-    id: "t{at}",
-    time: rng.between(1, if rng.chance(0.25) { 40 } else { 12 }) * unit,
-    after: List.filled_by(at, earlier => Size(earlier)).filter(_ => rng.chance(0.5 / F64(scale))),
-    skills: some_skills(0.2, edit rng),
-    equipment: if rng.chance(0.3) { Size(rng.below(2)) } else { none },
-  })
-
-  workers = List.filled_by(rng.between(2, 4 * scale), at => Worker {
-    name: "w{at}",
-    skills: some_skills(0.6, edit rng),
-    is_present: rng.chance(0.9),
-  })
-
-  Line { floor, max_crew: rng.between(1, 3), equipment, tasks, workers }
-}
-
-fn some_skills(chance: F64, edit rng: random.Rng) -> List<Text> {
-  skills: List<Text> = ["solder", "glue", "test"]
-  skills.filter(_ => rng.chance(chance))
 }
 
 fn expect_same_as_model(line: Line) {

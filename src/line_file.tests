@@ -1,3 +1,5 @@
+import ./drawn
+
 const sample = """
   [line]
   product | Đèn pin
@@ -38,6 +40,58 @@ test "a straight line needs only its shape, benches and walk" {
   )
   expect found.max_crew == 2 and found.product == "" and found.floor.shape is :straight
   expect found.tasks.map(task => task.id) == ["b", "a"]
+}
+
+// Lists all that a line says, in an order that doesn't depend on the file's.
+fn facts(line: Line) -> List<Text> {
+  var found: List<Text> = ["{line.product}: {line.floor}, crew {line.max_crew}"]
+  for machine in line.equipment { found.push("{machine.name} at {machine.benches.sorted()}") }
+  for worker in line.workers {
+    found.push("{worker.name} can {in_lower_case(worker.skills)}")
+  }
+
+  for task in line.tasks {
+    after = task.after.map(earlier => line.tasks[earlier].id).sorted()
+    machine = task.equipment.map(kind => line.equipment[kind].name) else "none"
+    found.push(
+      "{task.id} ({task.name}) {task.time} after {after}, {in_lower_case(task.skills)}, {machine}"
+    )
+  }
+
+  found.sorted()
+}
+
+fn in_lower_case(skills: [Text]) -> List<Text> {
+  skills.map(skill => unicode.lower(skill)).sorted()
+}
+
+fn expect_to_read_back(written: Line, seed: Int) {
+  found = read_line(drawn.file_of(written, seed))
+  expect facts(found) == facts(written)
+
+  // The rest of the program compares skills with `==`, so each has to have one spelling.
+  skills =
+    found.tasks.flat_map(task => task.skills) + found.workers.flat_map(worker => worker.skills)
+  expect Set.of(skills).size == Set.of(in_lower_case(skills)).size
+}
+
+test "a drawn line reads back the same, however it's typed" (seed: u32) {
+  expect_to_read_back(drawn.random_line(seed, scale: each(1, 6)), seed)
+}
+
+test "a long list of prerequisites, skills or benches is read to its end" {
+  skills = List.filled_by(300, at => "skill {at}")
+  parts = List.filled_by(300, at => Task { id: "part {at}", time: 1 + 37 * at })
+  after = List.filled_by(300, at => Size(at))
+  written = Line {
+    floor: Floor { shape: :u, bench_count: 300, walk: 80, cross: 120 },
+    max_crew: 12,
+    equipment: [Equipment { name: "jig", benches: List.filled_by(300, at => Bench(at + 1)) }],
+    tasks: parts + [Task { id: "join", time: 100, after, skills, equipment: 0 }],
+    workers: [Worker { name: "An", skills }],
+  }
+
+  expect_to_read_back(written, 1)
 }
 
 // Returns what's reported when one piece of the sample is changed.

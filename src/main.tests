@@ -1,5 +1,10 @@
 // These tests run the real main on a simulated machine.
+import shlex
+import unicode
 import server/scenarios { CommandResult, run_command, start_command }
+import ./cards
+import ./drawn
+import ./model
 
 const torch = """
   [line]
@@ -105,4 +110,48 @@ test "a reader that goes away ends the tool with 141" with scenarios {
     process.close_output()
     expect process.wait_for_exit(1m) == 141
   })
+}
+
+// Runs the whole command on a drawn line's file, and sets what it prints beside the line itself.
+fn expect_true_answer(seed: Int) {
+  line = drawn.random_line(seed)
+  var arguments: List<Text> = ["-"]
+  for worker in line.workers {
+    if not worker.is_present { arguments.extend(["--absent", unicode.upper(worker.name)]) }
+  }
+
+  result = run_command(shlex.join(arguments), input: drawn.file_of(line, seed))
+  if model.fastest_pace(line) is some(fastest) {
+    expect result.exit_code == 0 and result.stderr == ""
+    printout = cards.audit(line, result.stdout)
+    expect (printout.pace, printout.pace_bound) == (fastest, fastest)
+    return
+  }
+
+  expect result.exit_code == 1 and result.stdout == ""
+  expect result.stderr.starts_with("balance: no plan exists: ")
+
+  // Every task that nobody present can do is listed, with those who could.
+  present = line.workers.filter(worker => worker.is_present)
+  expect result.stderr.contains("nobody is present") == present.is_empty()
+  if present.is_empty() { return }
+  for task in line.tasks {
+    able = line.workers.filter(worker => task.skills.all(skill => worker.skills.has(skill)))
+    row = result.stderr.lines().first_where(row => row.starts_with("  {task.id}"))
+    expect (row is none) == able.any(worker => worker.is_present)
+    if row is some(text) {
+      expect line.workers.all(worker => text.contains(worker.name) == able.has(worker))
+    }
+  }
+}
+
+test "a drawn file gets the fastest plan on true cards, or a true refusal" (seed: u32)
+    with scenarios {
+  set_time_limit(120s)
+  with_tool(() => expect_true_answer(seed))
+}
+
+test "…and so do a fixed three hundred" with scenarios {
+  set_time_limit(120s)
+  with_tool(() => for seed in 0..300 { expect_true_answer(seed) })
 }

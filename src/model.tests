@@ -13,7 +13,7 @@ pub fn fastest_pace(line: Line) -> Int? {
 type Model { line: Line, best: Int? = none }
 
 // One station: its tasks, its time for a unit, and the pace of its slowest machine.
-data Job { tasks: List<Size>, time: Int, machine_pace: Int }
+pub data Job { tasks: List<Size>, time: Int, machine_pace: Int }
 
 fn Model.choose_benches(edit self, benches: List<Int>) {
   if benches.size == @line.tasks.size {
@@ -98,12 +98,12 @@ fn spot(line: Line, bench: Int) -> (Int, Int) {
   }
 }
 
-fn is_coming_back(line: Line, bench: Int) -> Bool {
+pub fn is_coming_back(line: Line, bench: Int) -> Bool {
   line.floor.shape is :u and bench > (line.floor.bench_count + 1) / 2
 }
 
 // Someone walks past a colleague on the same arm, or two stations cross like an X.
-fn paths_meet(line: Line, used: [Int], owners: [Int]) -> Bool {
+pub fn paths_meet(line: Line, used: [Int], owners: [Int]) -> Bool {
   for a in 0..used.size {
     for b in a + 1..used.size {
       for c in b + 1..used.size {
@@ -118,7 +118,7 @@ fn paths_meet(line: Line, used: [Int], owners: [Int]) -> Bool {
 }
 
 // The worker goes from bench to bench as the product does, and then back to the first.
-fn job_of(line: Line, benches: [Int], own: [Int]) -> Job {
+pub fn job_of(line: Line, benches: [Int], own: [Int]) -> Job {
   var job = Job { tasks: [], time: 0, machine_pace: 0 }
   for at, bench in own {
     from = spot(line, bench)

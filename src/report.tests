@@ -1,3 +1,5 @@
+import ./cards
+import ./drawn
 import ./line_file
 import ./plan { Layout }
 
@@ -80,4 +82,56 @@ test "the summary and the cards" {
 test "a plan that may not be the best says so" {
   expect report(Balanced { plan: sample_plan(), pace_bound: 925 })
     .contains("\nThis is the fastest plan found. None can be faster than 9.25 s.\n")
+}
+
+// Plans a drawn line quickly, and reads its cards back.
+fn audited(line: Line) -> cards.Printout? {
+  found = balance.balance(line, 20_000) catch _ { return none }
+  printout = cards.audit(line, report(found))
+  expect (printout.pace, printout.pace_bound) == (found.plan.pace, found.pace_bound)
+  printout
+}
+
+test "the cards of a drawn line keep every rule, and their figures are right" (seed: u32) {
+  set_time_limit(120s)
+  _ = audited(drawn.random_line(seed, scale: each(1, 4)))
+}
+
+test "…and a fixed two thousand have every kind of card" {
+  set_time_limit(120s)
+  var kinds = Set<Text>()
+  for seed in 0..2000 {
+    var line = drawn.random_line(seed, scale: 1 + seed % 4)
+
+    // This makes a crew of three common.
+    line.max_crew = 3
+    line.tasks[0].time *= 4
+
+    printout = audited(line) else continue
+    if printout.pace_bound < printout.pace { kinds.add("not known to be the best") }
+    for card in printout.cards {
+      place = if card.is_on_both_arms(line) {
+        "both arms"
+      } else if card.own_benches().size > 1 {
+        "one arm"
+      } else {
+        "one bench"
+      }
+
+      kinds.add("{card.crew.size} at {place}")
+    }
+  }
+
+  expect kinds.keys().sorted() == [
+    "1 at both arms",
+    "1 at one arm",
+    "1 at one bench",
+    "2 at both arms",
+    "2 at one arm",
+    "2 at one bench",
+    "3 at both arms",
+    "3 at one arm",
+    "3 at one bench",
+    "not known to be the best",
+  ]
 }

@@ -1,9 +1,12 @@
 import random
+import ./cards
 import ./drawn { random_line }
 import ./floor { Bench, Floor }
+import ./hidden
 import ./line { Equipment, Task, Worker }
 import ./line_file
 import ./model
+import ./report
 
 const plenty = 100_000_000
 
@@ -117,4 +120,53 @@ test "finds the hidden perfect plan of a line of 12" {
 test "comes within a tenth of it with 25 people and 20 scarce skills, on a twelfth of the usual effort" {
   set_time_limit(120s)
   expect balance(planted_line(each(1..=3), 25, 20), plenty).plan.pace <= 3300
+}
+
+// Both the hidden plan and the one that's found are printed and read back, so each is known to be
+// a real plan. Returns none if the search gives up.
+fn against_hidden(known: hidden.Hidden, effort: Int) -> Balanced? {
+  witness = Balanced { plan: plan.check(known.line, known.layout), pace_bound: 1 }
+  expect cards.audit(known.line, report.report(witness)).pace == known.pace
+
+  found = balance(known.line, effort) catch e {
+    expect e is NoPlan(:not_found)
+    return none
+  }
+
+  expect cards.audit(known.line, report.report(found)).pace_bound <= known.pace
+  found
+}
+
+type StationCount = Size where 1 <= it <= 40
+
+test "a plan that exists is never ruled out" (seed: u32, stations: StationCount) {
+  set_time_limit(120s)
+  _ = against_hidden(hidden.draw(seed, stations, each(0.3, 1.0)), each(0, 300_000))
+}
+
+test "…in a fixed set of large lines, where the search does well, does badly and gives up" {
+  set_time_limit(120s)
+  var outcomes = Set<Text>()
+  for seed in 0..60 {
+    known = hidden.draw(seed, [20, 30, 60][seed % 3], if seed % 4 == 0 { 0.7 } else { 1.0 })
+    expect known.line.workers.count(worker => worker.is_present) > 20
+    outcomes.add(match against_hidden(known, 3_000_000) {
+      none => "gives up"
+      some(found) if found.pace_bound == found.plan.pace => "knows the best"
+      some(found) if found.plan.pace > known.pace => "misses the best"
+      some(_) => "isn't sure"
+    })
+  }
+
+  expect ["gives up", "knows the best", "misses the best"].all(outcome => outcomes.has(outcome))
+}
+
+// Each shortcut in the search is a chance to miss a plan, and here the best one has no time to
+// spare.
+test "finds hidden plans with crews, machines and both arms, and knows that they're the best" {
+  set_time_limit(120s)
+  for seed in 0..300 {
+    known = hidden.draw(seed, 2 + seed % 7, if seed % 7 < 3 { 0.5 } else { 1.0 })
+    expect against_hidden(known, plenty) is some(found) and found.pace_bound == found.plan.pace
+  }
 }

@@ -1,3 +1,4 @@
+import ./hidden
 import ./line_file
 
 // Only Lan can solder, and that comes first and last.
@@ -38,4 +39,13 @@ test "knows when there is none" {
 
 test "a search that was cut short doesn't call anything impossible" {
   expect outcome(sample, 1000, 8, effort: 1) is :not_found
+}
+
+test "however narrow the beam, a pace that a hidden plan meets isn't called impossible" {
+  set_time_limit(120s)
+  for seed in 0..600 {
+    known = hidden.draw(seed, 2 + seed % 29, [0.3, 0.8, 1.0][seed % 3])
+    var budget = Budget { left: 1_000_000 }
+    expect search(Problem(known.line), known.pace, 1 << (seed % 5), edit budget) is not :impossible
+  }
 }

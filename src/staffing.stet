@@ -114,33 +114,66 @@ fn Staffing.fill(edit self, edit places: Places, pool: Pool, wanted: Int) -> Int
   }
 
   @effort += places.size
-  var asked = BitSet.new()
-  while filled < wanted and recruit(@pools, edit places, pool, edit asked) {
-    @effort += asked.count() * places.size / 4
+  if filled == wanted { return filled }
+
+  var recruiter = Recruiter(places)
+  while filled < wanted {
+    is_found = recruiter.start(@pools, edit places, pool)
+    @effort += recruiter.asked.count() * places.size / 4
+    if not is_found { break }
     filled += 1
-    asked.clear()
   }
 
-  @effort += asked.count() * places.size / 4
   filled
+}
+
+// Workers are kept as bits, since on a large line most of the time goes on looking for the next one
+// to try.
+type Recruiter {
+  free: List<u64>,
+  tried: List<u64>,  // those whose pool has been asked for someone to take over from them
+  asked: BitSet = BitSet.new(),
+}
+
+fn Recruiter.new(places: Places) -> Recruiter {
+  words = places.size.ceil_div(64)
+  var free = List<u64>.filled(words, 0)
+  for worker, place in places {
+    if place is none { free[worker / 64] |= u64(1) << (worker % 64) }
+  }
+
+  Recruiter { free, tried: List.filled(words, u64(0)) }
+}
+
+fn Recruiter.start(edit self, pools: [BitSet], edit places: Places, pool: Pool) -> Bool {
+  @asked.clear()
+  for edit word in @tried { word = 0 }
+  @asked.add(Int(pool))
+  @recruit(pools, edit places, pool)
 }
 
 // Finds one more worker from the pool: someone who is free, or whose place another can take over.
 // This is an augmenting path, as in any bipartite matching.
-fn recruit(pools: [BitSet], edit places: Places, pool: Pool, edit asked: BitSet) -> Bool {
-  if not asked.add(Int(pool)) { return false }
-
-  for worker in pools[Int(pool)].iter() {
-    if places[worker] is none {
-      places[worker] = pool
-      return true
-    }
+fn Recruiter.recruit(edit self, pools: [BitSet], edit places: Places, pool: Pool) -> Bool {
+  members = pools[Int(pool)].key()
+  for at, word in members {
+    free = word & @free[at]
+    if free == 0 { continue }
+    @free[at] ^= u64(1) << free.trailing_zeros()
+    places[64 * at + free.trailing_zeros()] = pool
+    return true
   }
 
-  for worker in pools[Int(pool)].iter() {
-    if places[worker] is some(held) and recruit(pools, edit places, held, edit asked) {
-      places[worker] = pool
-      return true
+  for at, word in members {
+    while (word & ~@tried[at]) != 0 {
+      bit = (word & ~@tried[at]).trailing_zeros()
+      @tried[at] |= u64(1) << bit
+      worker = 64 * at + bit
+      held = places[worker] else panic("nobody in this pool is free")
+      if @asked.add(Int(held)) and @recruit(pools, edit places, held) {
+        places[worker] = pool
+        return true
+      }
     }
   }
 

@@ -20,8 +20,8 @@ test "the same people are the same pool" {
 // The bits of a mask stand for five workers.
 type Mask = Int where 0 <= it < 32
 
-fn members(mask: Int) -> List<Size> {
-  [0, 1, 2, 3, 4].filter(worker => ((mask >> worker) & 1) == 1).map(worker => Size(worker))
+fn members(mask: Int, spacing: Size = 1) -> List<Size> {
+  [0, 1, 2, 3, 4].filter(bit => ((mask >> bit) & 1) == 1).map(bit => Size(bit * spacing))
 }
 
 // Hall's theorem: places can be filled unless some group of workers is asked for too many.
@@ -32,10 +32,14 @@ fn can_fill(masks: [Mask]) -> Bool {
 }
 
 test "there's room exactly when the places could be filled" (masks: List<Mask>) {
-  var staffing = Staffing.new(5), accepted = List<Mask>(), stations = List<(Pool, Int)>()
+  // A wide spacing puts the five in different words of a bit set.
+  spacing: Size = each(1, 21, 32)
+  var staffing = Staffing.new(4 * spacing + 1)
+  var accepted = List<Mask>()
+  var stations = List<(Pool, Int)>()
   var rota = staffing.empty_rota()
   for mask in masks {
-    pool = staffing.pool_of(BitSet.of(members(mask)))
+    pool = staffing.pool_of(BitSet.of(members(mask, spacing)))
     room = staffing.room(rota, pool)
     expect can_fill(accepted + List.filled(room, mask))
     expect not can_fill(accepted + List.filled(room + 1, mask))
@@ -48,5 +52,5 @@ test "there's room exactly when the places could be filled" (masks: List<Mask>) 
 
   workers = staffing.crews(rota, stations).map(crew => crew[0])
   expect Set.of(workers).size == accepted.size
-  for at, worker in workers { expect members(accepted[at]).has(worker) }
+  for at, worker in workers { expect members(accepted[at], spacing).has(worker) }
 }

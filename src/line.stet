@@ -43,10 +43,6 @@ pub fn Worker.is_qualified_for(self, task: Task) -> Bool {
 
 pub fn Equipment.machines_at(self, bench: Bench) -> Int { @benches.count(each => each == bench) }
 
-pub fn Equipment.most_at_one_bench(self) -> Int {
-  @benches.map(bench => @machines_at(bench)).max() else 0
-}
-
 // Names a task in a message.
 pub fn Task.label(self) -> Text {
   if @name.is_empty() { @id } else { "{@id} ({@name})" }

@@ -1,7 +1,7 @@
 // Lists the ways to fill the next station of a plan.
 import random
 import ./floor { Arm }
-import ./problem { Problem }
+import ./problem { Problem, Site }
 import ./progress { Progress, Station, Stop, Target }
 import ./staffing { Pool, Rota, Staffing }
 
@@ -171,7 +171,7 @@ fn Filler.choose(self, candidates: [Candidate], edit rng: random.Rng) -> Size {
   if @target.loads[candidates[a].task] >= @target.loads[candidates[b].task] { a } else { b }
 }
 
-fn Filler.columns_for(self, candidate: Candidate) -> List<Int?> {
+fn Filler.columns_for(edit self, candidate: Candidate) -> List<Int?> {
   Candidate { task, arm } = candidate
   var earliest: Int? = none
   for blocker in @problem.blockers(task, arm) {
@@ -181,14 +181,18 @@ fn Filler.columns_for(self, candidate: Candidate) -> List<Int?> {
   line = @problem.line
   kind = line.tasks[task].equipment else return [earliest]
   from = earliest else @first_column[Int(arm)]
+
+  // `grow` has allowed for one place to try, but a machine may stand at thousands.
+  @choices.effort += 4 * (@problem.sites[kind].size - 1)
+
   var columns = List<Int?>()
-  for bench in line.equipment[kind].benches {
+  for Site { bench, machines } in @problem.sites[kind] {
     // A slow task needs a machine for each of its people. A station's other tasks take less than
     // one pace in all, so a single machine keeps up with them.
-    if line.equipment[kind].machines_at(bench) < @target.people[task] { continue }
+    if machines < @target.people[task] { continue }
     column = line.floor.column_of(bench)
     if line.floor.arm_of(bench) == arm and from <= column <= @last_column[Int(arm)] {
-      columns.push_unique(column)
+      columns.push(column)
     }
   }
 

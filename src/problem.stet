@@ -1,8 +1,8 @@
 // What can be worked out about a line before any search: who can do each task, where it can be
 // done, and how fast the line could possibly run.
 import bitset { BitSet }
-import ./floor { Arm }
-import ./line { Line, Task }
+import ./floor { Arm, Bench }
+import ./line { Equipment, Line, Task }
 import ./staffing { Pool, Staffing }
 
 // A reason that is plain to see why no plan can exist.
@@ -13,6 +13,9 @@ pub type Obstacle =
 
 // A run of benches, both ends included.
 pub data Stretch { first: Int, last: Int }
+
+// A bench, and how many machines of one kind stand at it.
+pub data Site { bench: Bench, machines: Int }
 
 pub data TaskFacts {
   pool: Pool,                // who can do it
@@ -26,6 +29,7 @@ pub data TaskFacts {
 pub data Problem {
   line: Line,
   facts: List<TaskFacts>,
+  sites: List<List<Site>>,  // for each of the line's equipment
   staffing: Staffing,
   pools: List<Pool>,
   stretches: List<Stretch>,
@@ -59,13 +63,15 @@ pub fn Problem.new(line: Line) -> Problem {
     in_stretches: positions_where(stretches, stretch => stretch.covers(windows[task])),
   })
 
+  sites = line.equipment.map(equipment => sites_of(equipment))
   Problem {
     line,
     facts,
+    sites,
     staffing,
     pools,
     stretches,
-    pace_bound: pace_bound(line, facts, groups, qualified),
+    pace_bound: pace_bound(line, facts, sites, groups, qualified),
   }
 }
 
@@ -95,6 +101,12 @@ fn present_workers(line: Line, qualified_for: Task?) -> BitSet {
   BitSet.of(positions_where(line.workers, worker => {
     worker.is_present and (qualified_for is not some(task) or worker.is_qualified_for(task))
   }))
+}
+
+fn sites_of(equipment: Equipment) -> List<Site> {
+  var counts = Map<Bench, Int>()
+  for bench in equipment.benches { counts.increment(bench) }
+  counts.map((bench, machines) => Site { bench, machines })
 }
 
 fn followers_of(line: Line) -> List<List<Size>> {
@@ -134,12 +146,21 @@ fn bench_windows(line: Line, followers: [List<Size>]) -> List<Stretch> {
 }
 
 // No pool can do more than its people have time for, and no task can be shared by more than a crew.
-fn pace_bound(line: Line, facts: [TaskFacts], groups: [BitSet], qualified: [BitSet]) -> Int {
+fn pace_bound(
+  line: Line,
+  facts: [TaskFacts],
+  sites: [List<Site>],
+  groups: [BitSet],
+  qualified: [BitSet],
+) -> Int {
   var bound = 1, work = List.filled(groups.size, 0)
   for at, task in line.tasks {
     var people = min(line.max_crew, qualified[at].count())
     if task.equipment is some(kind) {
-      people = min(people, line.equipment[kind].most_at_one_bench())
+      people = min(
+        people,
+        sites[kind].map(site => site.machines).max() else panic("a machine stands somewhere"),
+      )
     }
 
     bound = max(bound, Int(task.time).ceil_div(people))

@@ -30,8 +30,9 @@ fn heading(line: Line) -> Text {
   shape = if line.floor.shape is :u { "U-shaped" } else { "Straight" }
   absent = line.workers.filter(worker => not worker.is_present)
   var text = if line.product.is_empty() { "" } else { "{line.product}\n" }
+  present = (line.workers.size - absent.size).with_commas()
   text.add(
-    "{shape} line, {line.workers.size - absent.size} of {line.workers.size.with_noun("worker", "workers")} present\n"
+    "{shape} line, {present} of {line.workers.size.with_noun("worker", "workers")} present\n"
   )
   if not absent.is_empty() { text.add("Absent: {names(absent)}\n") }
   text

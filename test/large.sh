@@ -120,3 +120,4 @@ try_line() {
 try_line 1000 100 0
 try_line 1000 100 1
 try_line 10000 1000 0
+grep -qx 'U-shaped line, 1,000 of 1,003 workers present' cards.txt

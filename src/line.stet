@@ -33,7 +33,10 @@ pub data Line {
     every at, task in tasks {
       every earlier in task.after { earlier < at }
     },
-    every task in tasks { task.equipment is not some(kind) or kind < equipment.size }
+    every task in tasks { task.equipment is not some(kind) or kind < equipment.size },
+    every machine in equipment {
+      every bench in machine.benches { bench <= floor.bench_count }
+    }
 
 pub fn Worker.is_qualified_for(self, task: Task) -> Bool {
   claim result == every skill in task.skills { @skills.has(skill) }

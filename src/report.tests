@@ -84,6 +84,10 @@ test "a plan that may not be the best says so" {
     .contains("\nThis is the fastest plan found. None can be faster than 9.25 s.\n")
 }
 
+test "a search that gave up doesn't say that no plan exists" {
+  expect no_plan(:not_found) == "no plan was found, though one may exist: try a higher --effort"
+}
+
 // Plans a drawn line quickly, and reads its cards back.
 fn audited(line: Line) -> cards.Printout? {
   found = balance.balance(line, 20_000) catch _ { return none }

@@ -35,5 +35,9 @@ expect_text err 'T08 (Wave solder), which needs wave (absent: Dũng, Khoa)'
 expect_exit 2 "$PROGRAM" missing
 expect_text err 'no such file or folder'
 
+# Cards that couldn't be written aren't passed off as a success.
+expect_exit 3 sh -c '"$0" "$1" > /dev/full' "$PROGRAM" "$charger"
+expect_text err 'the output is incomplete'
+
 expect_exit 0 "$PROGRAM" --help
 expect_text out usage

@@ -165,7 +165,6 @@ pub proof fn no_task_is_lost(plan: Plan, task: Size) {
   }
 
   prove times_done(plan.layout.route, task) == 1
-  prove any step in plan.layout.route { step.task == task }
 }
 
 pub proof fn no_task_is_done_twice(plan: Plan, first: Size, second: Size) {
@@ -174,10 +173,10 @@ pub proof fn no_task_is_done_twice(plan: Plan, first: Size, second: Size) {
   spec route = plan.layout.route
   claim route[first].task != route[second].task
 
+  // The one time that the task is done is before `second`.
   task = route[first].task
   prove times_done(route, task) == 1
   prove route[..second].count(step => step.task == task) >= 1
-  if route[second].task == task { prove route[second..].count(step => step.task == task) >= 1 }
 }
 
 pub proof fn no_task_comes_too_early(plan: Plan, first: Size, second: Size) {

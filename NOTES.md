@@ -13,6 +13,8 @@ The spec is a brief, so these were decided without the owner.
 - **Should the output allow for breaks, faults or slower workers?** Taken as no: the hourly output is
   that of a line in full flow, with everyone working at the listed times.
 - **Should the cards be in Vietnamese?** Their fixed words are English. Names can be in any language.
+- **Should a very large line get a poor plan quickly, or a fair one slowly?** Taken as slowly: the
+  search's first pass is always finished, even if that takes minutes. README.md has the sizes.
 
 ## Rules that must always hold
 1. Every task is on exactly one station's card.

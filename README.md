@@ -24,9 +24,25 @@ Bench  Task  Seconds  What to do
 Work 34.00 s + walking 1.60 s = 35.60 s each, so a unit every 17.80 s
 ```
 
-The search stops when it knows that no plan is faster, or else after about five seconds, when it
-says how much faster one could be at most. `--effort 10` searches ten times as long. That's worth
-doing above some 25 people with scarce skills, where the first answer can be well short of the best.
+The search stops when it knows that no plan is faster, or else when its effort runs out. It then says
+how much faster a plan could be at most. `--effort 10` searches ten times as long. That's worth doing
+above some 25 people with scarce skills or many machines, where the first answer can be well short of
+the best. On made-up lines of about 80 people, its pace was from one to over four times the best.
+
+The usual effort takes about five seconds. But a first, rough pass is always finished, and **nothing
+limits its time**, so lines beyond about 100 people or 1,000 tasks can take far longer. These times
+are for made-up lines:
+
+| People | Tasks | Skills | Time |
+|-:|-:|-:|-:|
+| 100 | 1,000 | 5 | 3 s |
+| 100 | 1,000 | 50 | 9 s |
+| 100 | 3,000 | 20 | 12 s |
+| 300 | 1,300 | 20 | 10 s |
+| 500 | 2,200 | 20 | 46 s |
+| 1,000 | 4,000 | 5 | 9 s |
+| 1,000 | 4,300 | 20 | 5 min |
+| 10 | 10,000, with no prerequisites | 0 | 100 s, and 900 MB |
 
 It exits with 1 if it has no plan, 2 for a mistake in the file or the command, and 3 if it can't
 write the output. A file name of `-` reads standard input.
@@ -82,20 +98,35 @@ unit, a worker does all the station's tasks and walks once around its benches. A
 another worker only if one task would hold up the line without them, and they then take units in turn.
 
 ## What's proved, checked and tested
-**Checked on every run,** by a check that it's proved no plan can get around:
+**Checked on every run.** It's proved that no plan gets around the check, and that a plan which passes
+it keeps these rules. A plan that failed it would stop the program, and not be printed.
 - Every task is at exactly one station, and the product meets it after its prerequisites.
-- Each worker is present, is at no more than one station, and has the skills for all of its tasks.
-- Tasks are at their machines, and stations keep their benches and paths apart.
+- Every station has someone, and no more than a crew. Each of them is present, is at no other station,
+  and has the skills for all of its tasks.
+- Tasks are at their machines. Stations never share a bench, reach past each other or cross paths.
 - A station is doubled up only for a task that is too slow.
 
-**Proved** for every plan:
-- The pace is that of the slowest station, and leaves each crew time for its work and its walking.
-- A station's walking is at least the way there and back between any two of its benches, and is
-  nothing if it has one bench.
+**Proved:**
+- At the plan's pace, every crew has time for its work and its walking, and no machine falls behind.
+  A hundredth of a second faster, some station couldn't keep up.
+- A station's walking is exactly the way there and back along the line between its furthest benches,
+  plus two crossings if it's on both arms. No round of those benches is shorter.
 - The hourly output never asks a crew for more than an hour of work and walking.
+- Each name given to `--absent` marks a worker who goes by it, and nobody who goes by none of them is
+  marked. The plan is checked against the very line that the search was given.
 
-**Only tested:** reading the file and the absent names, the exact walking time, the limit that a
-shared machine sets, and the printing of the cards. So is the search, with what it says about faster
-plans or there being none. It's compared with a brute-force planner on over a thousand small lines,
-and has to find perfect plans that are hidden in larger ones. A script checks the printed cards for
-1,000 tasks and 100 people.
+The proofs begin with the line as it was read, and end with the plan and its figures, before they're
+put into words.
+
+**Only tested:**
+- *Reading the file.* Lines are drawn at random, typed out in varied ways, and have to read back the
+  same. Splitting the absent names and ignoring their case and accents is tested by examples.
+- *The printed cards and summary.* Separate code reads them back for thousands of drawn lines, holds
+  them to the rules and works out every figure again. Small lines go through the whole command, from
+  the file on. A script checks the built program's cards for up to 10,000 tasks and 1,000 people.
+- *The search, with "No faster plan exists", "None can be faster than" and "no plan exists".* Up to
+  5 tasks and 4 people, it has to agree with a brute-force planner on over a thousand lines. Larger
+  lines, of up to 60 stations and about 100 people, are built around a hidden plan with crews, machines
+  and both arms in use, which it must never rule out. Up to 8 stations, it has to match that plan too.
+- *How long it takes.* Scripts allow a minute or two for a few large lines. The table above was
+  measured by hand.

@@ -121,12 +121,13 @@ put into words.
 **Only tested:**
 - *Reading the file.* Lines are drawn at random, typed out in varied ways, and have to read back the
   same. Splitting the absent names and ignoring their case and accents is tested by examples.
-- *The printed cards and summary.* Separate code reads them back for thousands of drawn lines, holds
-  them to the rules and works out every figure again. Small lines go through the whole command, from
-  the file on. A script checks the built program's cards for up to 10,000 tasks and 1,000 people.
+- *The printed cards and summary.* Separate code reads them back for over a thousand drawn lines,
+  holds them to the rules and works out every figure again. Small lines go through the whole
+  command. A script checks the built program's cards for up to 10,000 tasks and 1,000 people.
 - *The search, with "No faster plan exists", "None can be faster than" and "no plan exists".* Up to
   5 tasks and 4 people, it has to agree with a brute-force planner on over a thousand lines. Larger
   lines, of up to 60 stations and about 100 people, are built around a hidden plan with crews, machines
-  and both arms in use, which it must never rule out. Up to 8 stations, it has to match that plan too.
+  and both arms in use, which it must never rule out. On 300 lines of up to 8 stations, it also has
+  to be as fast as that plan.
 - *How long it takes.* Scripts allow a minute or two for a few large lines. The table above was
   measured by hand.

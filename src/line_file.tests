@@ -141,6 +141,12 @@ test "mistakes in the workers" {
   expect mistake_with("Lan  | solder, Test\nHùng |", "") == "0: [workers] has no workers"
 }
 
+test "a note after a worker's skills isn't taken for more skills" {
+  expect mistake_with("Hùng |", "Hùng | pack  # still to learn: solder, test")
+    == "16: a comment needs a line of its own, and a skill can only have # before a digit"
+  expect read_line(sample.replace("Hùng |", "Hùng | press #2")).workers[1].skills == ["press #2"]
+}
+
 test "a damaged file is read or refused, without a panic" (position: u16, new_byte: u8?) {
   var bytes = copy sample.bytes
   at = Int(position) % bytes.size

@@ -79,6 +79,24 @@ test "a drawn line reads back the same, however it's typed" (seed: u32) {
   expect_to_read_back(drawn.random_line(seed, scale: each(1, 6)), seed)
 }
 
+// The title is left out, since it's only printed.
+fn expect_same_or_refused(written: Line, text: Str) {
+  found = read_line(text) catch _ { return }
+  expect facts(Line { ..found, product: written.product }) == facts(written)
+}
+
+test "a note at the end of any row never changes the line" (seed: u32) {
+  written = drawn.random_line(seed)
+  rows: List<Text> = drawn.file_of(written, seed).lines().map(row => row)
+  for at in 0..rows.size {
+    for note in ["  # new", "# not hàn, test", " #t0, 1", ", # dán keo", " #"] {
+      var noted = copy rows
+      noted[at].add(note)
+      expect_same_or_refused(written, noted.join("\n"))
+    }
+  }
+}
+
 test "a long list of prerequisites, skills or benches is read to its end" {
   skills = List.filled_by(300, at => "skill {at}")
   parts = List.filled_by(300, at => Task { id: "part {at}", time: 1 + 37 * at })

@@ -30,6 +30,8 @@ The spec is a brief, so these were decided without the owner.
 ## Other rules
 - Case doesn't matter in ids, names and skills, and nor does how an accent was typed. None may hold a
   comma or a `|`, and an id or a name can't begin with `#`.
+- A comment can't follow a row. So that one isn't taken for a skill, a skill can only have `#` before
+  a digit, as in `press #2`.
 - Every row needs all its cells, even the empty ones. Sections and tasks can come in any order.
 - A time has at most two decimals and is at most a day, a task takes more than 0 s, and a line has at
   most 100,000 benches.

@@ -23,7 +23,7 @@ pub fn read_line(text: Str) -> Line {
   worker_rows = rows.filter(row => row.section is :workers)
   if worker_rows.is_empty() { fail Mistake { message: "[workers] has no workers" } }
   _ = index_names(worker_rows)
-  workers = worker_rows.map(row => Worker { name: row.cells[0], skills: skills.read(row.cells[1]) })
+  workers = worker_rows.map(row => Worker { name: row.cells[0], skills: skills.read(row, 1) })
 
   Line {
     product: settings.rows.get(:product).map(row => row.cells[1]) else "",
@@ -119,13 +119,26 @@ fn read_equipment(row: Row, floor_plan: Floor) -> Equipment {
 // Gives each skill the spelling that it first had, so that the rest of the program can use `==`.
 type Skills { spellings: Map<Text, Text> = Map() }
 
-fn Skills.read(edit self, cell: Str) -> List<Text> {
+fn Skills.read(edit self, row: Row, column: Size) -> List<Text> {
+  cell = row.cells[column]
+  if has_note(cell) {
+    fail row.mistake(
+      "a comment needs a line of its own, and a skill can only have # before a digit"
+    )
+  }
+
   var skills = List<Text>()
   for item in sheet.items(cell) {
     skills.push_unique(@spellings.get_or_insert(unicode.name_key(item), item))
   }
 
   skills
+}
+
+// Any words can be a skill, so "pack  # not solder, test" would qualify someone to test. But
+// "press #2" is only a number.
+fn has_note(cell: Str) -> Bool {
+  cell.split('#').list()[1..].any(rest => rest.get(0) is not some('0'..='9'))
 }
 
 fn read_task(
@@ -150,14 +163,7 @@ fn read_task(
     equipment = kind
   }
 
-  Task {
-    id: row.cells[0],
-    name: row.cells[1],
-    time,
-    after,
-    skills: skills.read(row.cells[4]),
-    equipment,
-  }
+  Task { id: row.cells[0], name: row.cells[1], time, after, skills: skills.read(row, 4), equipment }
 }
 
 // Moves tasks up the list where a task above needs them. The rest keep the file's order.

@@ -42,6 +42,13 @@ test "a row that begins with # isn't silently dropped" {
   expect rows("[workers]\n#1 | solder") fails Mistake { line_number: 2, .. }
 }
 
+test "a row isn't lost in the comment above it, if that ends with a lone carriage return" {
+  expect rows("[tasks]\n# The last step\rT9 | Test | 5 | T8 | test |") fails Mistake {
+    line_number: 2,
+    message: "this line has a control character",
+  }
+}
+
 expect items(" a, b c,,") == ["a", "b c"]
 expect items("").is_empty()
 

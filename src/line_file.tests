@@ -97,6 +97,19 @@ test "a note at the end of any row never changes the line" (seed: u32) {
   }
 }
 
+// Beside LF and CR LF, these are all the characters that end a line in Unicode.
+const other_line_ends: List<Text> = ["\r", "\u{b}", "\u{c}", "\u{85}", "\u{2028}", "\u{2029}"]
+
+test "no row is lost or changed by how the one above it ends" (seed: u32) {
+  written = drawn.random_line(seed)
+  rows: List<Text> = drawn.file_of(written, seed).lines().map(row => row)
+  for at in 1..rows.size {
+    for ending in other_line_ends {
+      expect_same_or_refused(written, rows[..at].join("\n") + ending + rows[at..].join("\n"))
+    }
+  }
+}
+
 test "a long list of prerequisites, skills or benches is read to its end" {
   skills = List.filled_by(300, at => "skill {at}")
   parts = List.filled_by(300, at => Task { id: "part {at}", time: 1 + 37 * at })

@@ -32,6 +32,7 @@ The spec is a brief, so these were decided without the owner.
   comma or a `|`, and an id or a name can't begin with `#`.
 - A comment can't follow a row. So that one isn't taken for a skill, a skill can only have `#` before
   a digit, as in `press #2`.
+- Lines end with LF or CR LF. A control character other than a tab is refused, even in a comment.
 - Every row needs all its cells, even the empty ones. Sections and tasks can come in any order.
 - A time has at most two decimals and is at most a day, a task takes more than 0 s, and a line has at
   most 100,000 benches.

@@ -21,11 +21,13 @@ pub fn rows(text: Str) -> List<Row> {
   for index, raw in text.trim_prefix("\u{feff}").lines() {
     line_number = index + 1
     line = unicode.trim(raw).replace("\t", " ")
-    if line.is_empty() or is_comment(line, line_number) { continue }
+
+    // Comments are checked too, since an editor may show what follows such a character as a row.
     if line.char_list().any(c => c.is_unsafe_to_print()) {
       fail Mistake { line_number, message: "this line has a control character" }
     }
 
+    if line.is_empty() or is_comment(line, line_number) { continue }
     if line.starts_with("[") and not line.contains("|") {
       section = read_heading(line, line_number)
       continue

@@ -72,6 +72,14 @@ test "divides the work again when people are absent" with scenarios {
   })
 }
 
+test "nobody loses a skill by how it was typed" with scenarios {
+  with_tool(() => {
+    text = torch.replace("solder", "hóa chất")
+    retyped = text.replace("Lan  | hóa chất", each("Lan | hoá chất", "Lan | hóa\u{a0}chất"))
+    expect run_command("-", input: retyped) == run_command("-", input: text)
+  })
+}
+
 test "says why there is no plan" with scenarios {
   with_tool(() => {
     expect run_command("-", input: torch.replace("Đức  | test", "Đức |")) == refusal(

@@ -28,8 +28,9 @@ The spec is a brief, so these were decided without the owner.
 7. A station is doubled up only where one task is too slow for fewer people.
 
 ## Other rules
-- Case doesn't matter in ids, names and skills, and nor does how an accent was typed. None may hold a
-  comma or a `|`, and an id or a name can't begin with `#`.
+- Ids, names and skills are the same whatever their case, the kind or number of spaces between their
+  words, any invisible characters, and how an accent was typed. So Hòa and Hoà are one name.
+- None may hold a comma or a `|`, and an id or a name can't begin with `#`.
 - A comment can't follow a row. So that one isn't taken for a skill, a skill can only have `#` before
   a digit, as in `press #2`.
 - Lines end with LF or CR LF. A control character other than a tab is refused, even in a comment.

@@ -1,14 +1,13 @@
 // Marks who is absent, by names as the line leader types them.
 import text_search
-import unicode
 import ./line { Worker }
 import ./sheet
+import ./spelling
 
 pub type NameProblem = unknown(name: Text) | ambiguous(name: Text, matches: List<Text>)
 
 spec fn goes_by(own: Str, typed: Str) -> Bool {
-  unicode.name_key(own) == unicode.name_key(typed)
-    or without_accents(own) == unicode.name_key(typed)
+  spelling.key(own) == spelling.key(typed) or without_accents(own) == spelling.key(typed)
 }
 
 // Each entry is a name, or several with commas between them.
@@ -42,21 +41,21 @@ pub fn mark_absent(edit workers: List<Worker>, entries: [Text]) {
 // A name can be typed without its accents. But accents that were typed are never overlooked, since
 // Hùng and Hưng are different people.
 fn find_worker(workers: [Worker], name: Str) -> Size {
-  spec typed = unicode.name_key(name)
+  spec typed = spelling.key(name)
   claim if succeeds {
     result < workers.size and goes_by(workers[result].name, name)
   }
 
   // Either it's their exact name, or it's nobody's, and nobody else could be meant.
-  claim if succeeds and unicode.name_key(workers[result].name) != typed {
+  claim if succeeds and spelling.key(workers[result].name) != typed {
     every at, worker in workers {
-      unicode.name_key(worker.name) != typed
+      spelling.key(worker.name) != typed
         and (without_accents(worker.name) == typed) == (at == result)
     }
   }
 
-  key = unicode.name_key(name)
-  if workers.find_where(worker => unicode.name_key(worker.name) == key) is some(at) { return at }
+  key = spelling.key(name)
+  if workers.find_where(worker => spelling.key(worker.name) == key) is some(at) { return at }
 
   matches = workers.filter(worker => without_accents(worker.name) == key)
   if matches.size > 1 {
@@ -67,4 +66,4 @@ fn find_worker(workers: [Worker], name: Str) -> Size {
     else fail NameProblem.unknown(name)
 }
 
-fn without_accents(name: Str) -> Text { text_search.fold(name).replace("đ", "d") }
+fn without_accents(name: Str) -> Text { text_search.fold(spelling.key(name)).replace("đ", "d") }

@@ -1,9 +1,9 @@
 // Reads a line from its file. README.md describes the format.
 import graph
-import unicode
 import ./floor { Bench, Floor, Shape, Time }
 import ./line { CrewSize, Equipment, Line, Task, TaskTime, Worker }
 import ./sheet { Mistake, Row }
+import ./spelling
 
 pub fn read_line(text: Str) -> Line {
   rows = sheet.rows(text)
@@ -88,7 +88,7 @@ fn index_names(rows: [Row]) -> Map<Text, Size> {
     name = row.cells[0]
     if name.is_empty() { fail row.mistake("the first cell is empty") }
     if name.contains(",") { fail row.mistake("\"{name}\" can't have a comma in it") }
-    key = unicode.name_key(name)
+    key = spelling.key(name)
     if positions.get(key) is some(earlier) {
       fail row.mistake("\"{name}\" is already on line {rows[earlier].line_number}")
     }
@@ -129,7 +129,7 @@ fn Skills.read(edit self, row: Row, column: Size) -> List<Text> {
 
   var skills = List<Text>()
   for item in sheet.items(cell) {
-    skills.push_unique(@spellings.get_or_insert(unicode.name_key(item), item))
+    skills.push_unique(@spellings.get_or_insert(spelling.key(item), item))
   }
 
   skills
@@ -151,14 +151,14 @@ fn read_task(
 
   var after = List<Size>()
   for id in sheet.items(row.cells[3]) {
-    earlier = task_ids.get(unicode.name_key(id)) else fail row.mistake("there's no task \"{id}\"")
+    earlier = task_ids.get(spelling.key(id)) else fail row.mistake("there's no task \"{id}\"")
     after.push_unique(earlier)
   }
 
   var equipment: Size? = none
   machine = row.cells[5]
   if not machine.is_empty() {
-    kind = equipment_names.get(unicode.name_key(machine))
+    kind = equipment_names.get(spelling.key(machine))
       else fail row.mistake("there's no \"{machine}\" under [equipment]")
     equipment = kind
   }

@@ -1,3 +1,4 @@
+import unicode
 import ./drawn
 
 const sample = """

@@ -119,7 +119,9 @@ test "finds the hidden perfect plan of a line of 12" {
 
 test "comes within a tenth of it with 25 people and 20 scarce skills, on a twelfth of the usual effort" {
   set_time_limit(120s)
-  expect balance(planted_line(each(1..=3), 25, 20), plenty).plan.pace <= 3300
+  var line = planted_line(each(1..=3), 25, 20)
+  line.floor.shape = each(:straight, :u)
+  expect balance(line, plenty).plan.pace <= 3300
 }
 
 // Both the hidden plan and the one that's found are printed and read back, so each is known to be

@@ -124,6 +124,38 @@ test "comes within a tenth of it with 25 people and 20 scarce skills, on a twelf
   expect balance(line, plenty).plan.pace <= 3300
 }
 
+// On a U, only a station that spans the bend has further to walk, by two crossings at most.
+fn expect_u_to_match_straight(take line: Line, effort: Int) {
+  line.floor.shape = :straight
+  straight = balance(line, effort).plan catch _ { return }
+  printed = cards.audit(line, report.report(Balanced { plan: straight, pace_bound: 1 }))
+
+  line.floor.shape = :u
+  spans_bend = printed.cards.any(card => card.is_on_both_arms(line))
+  limit = straight.pace + if spans_bend { 2 * line.floor.cross } else { 0 }
+
+  // At that pace, a station may have lost its reason to be doubled up.
+  may_keep_crews = printed.cards.all(card => {
+    card.tasks.any(task => line.tasks[task].time > (card.crew.size - 1) * limit)
+  })
+
+  found = balance(line, effort) catch e {
+    expect e is NoPlan(:not_found) and not may_keep_crews
+    return
+  }
+
+  _ = cards.audit(line, report.report(found))
+  expect found.plan.pace <= limit or not may_keep_crews
+}
+
+test "a U is as fast as the plan for the same benches in a row" (seed: u32) {
+  set_time_limit(120s)
+  effort = each(0, 100_000)
+  expect_u_to_match_straight(random_line(seed, scale: 3), effort)
+  expect_u_to_match_straight(planted_line(seed, 12, 10), effort)
+  expect_u_to_match_straight(hidden.draw(seed, 8, 0.5).line, effort)
+}
+
 // Both the hidden plan and the one that's found are printed and read back, so each is known to be
 // a real plan. Returns none if the search gives up.
 fn against_hidden(known: hidden.Hidden, effort: Int) -> Balanced? {

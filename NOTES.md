@@ -44,6 +44,8 @@ The spec is a brief, so these were decided without the owner.
   crossings if it's on both arms.
 - A task is done at one bench, so machines at different benches can't share it.
 - The pace is rounded up to a hundredth of a second, and the output down to a tenth of a unit.
+- A U is first planned as if it were straight, and its plan is at least as fast as that one would be
+  on the U. The exception is where crossing the bend would leave a crew with no task that's too slow.
 - Once the pace is found, tasks are moved to cut walking and then to even out the stations. Workers
   that the plan doesn't use are listed as free for other work.
 - Cards are numbered in the order that the product first reaches them.

@@ -1,11 +1,13 @@
 // Looks for the fastest plan, by trying target paces with wider and wider searches.
 import ./beam { Budget }
+import ./floor { Floor }
 import ./line { Line }
+import ./pace { Step }
 import ./plan { Layout, Plan }
 import ./problem { Problem }
 import ./tidy
 
-// This takes about five seconds to use up.
+// This takes about five seconds to use up. A U is searched twice, with this much each time.
 pub const usual_effort = 1_200_000_000
 
 // No plan is faster than the bound, so one that meets it is the best.
@@ -27,6 +29,7 @@ pub fn balance(line: Line, effort: Int) -> Balanced {
   }
 
   var hunt = Hunt { problem: Problem(line) }, budget = Budget { left: effort }
+  if line.floor.shape is :u { hunt.best = plan_as_if_straight(line, effort) }
   any_pace = Band { low: hunt.problem.pace_bound, high: slowest_pace(line) }
 
   // The first pass is quick, and is always finished, so that even a huge line gets a fair plan.
@@ -49,6 +52,34 @@ pub fn balance(line: Line, effort: Int) -> Balanced {
   found = hunt.best else panic("a plan was found above")
   best = checked(line, tidy.tidy(hunt.problem, found), found.pace)
   Balanced { plan: best, pace_bound: min(best.pace, bands.first()?.low else best.pace) }
+}
+
+// A U has so many more ways to fill a station that the search can get lost among them. So it starts
+// from the plan for the same benches in a row, if there is one and it suits the U.
+fn plan_as_if_straight(line: Line, effort: Int) -> Plan? {
+  straight = Line { ..line, floor: Floor { ..line.floor, shape: :straight } }
+  found = balance(straight, effort) catch _ { return none }
+  plan.check(line, folded(found.plan.layout, line.floor)) catch rule {
+    // Crossing at the bend can slow the line until a task no longer calls for its crew.
+    if rule is :doubled_for_a_slow_task { return none }
+    panic("a straight layout broke the rule {rule.name} on a U")
+  }
+}
+
+// Renumbers a straight line's stations inward from the open end of this U. One that spans the bend
+// has to come after the others on both arms, so each goes by its furthest bench.
+fn folded(layout: Layout, u: Floor) -> Layout {
+  order = List.filled_by(layout.crews.size, station => station).sorted_by(station => {
+    layout.steps_at(station).map(step => u.column_of(step.bench)).max()
+      else panic("every station has a task")
+  })
+
+  var steps = List<Step>()
+  for number, station in order {
+    steps.extend(layout.steps_at(station).map(step => Step { ..step, station: number }))
+  }
+
+  Layout(steps, order.map(station => layout.crews[station]))
 }
 
 // No station can take longer than all the work and the longest walk.

@@ -27,6 +27,12 @@ test "one solderer can't be on both sides of one tester, unless the line is a U"
   expect balanced(text.replace("straight", "u")).plan.pace == 1000
 }
 
+test "a straight plan is no use on a U if crossing the bend leaves a crew without a reason" {
+  text = "[line]\nshape|straight\nbenches|4\nwalk|0\ncross|5\n[equipment]\njig|1,1\npress|2\noven|3\n[tasks]\na||12||fit|jig\nb||5|a|bake|press\nc||5|b|bake|oven\n[workers]\nAn|fit\nBình|fit\nChi|bake"
+  expect balanced(text).plan.pace == 1000
+  expect balanced(text.replace("straight", "u")).plan.pace == 2000
+}
+
 fn expect_same_as_model(line: Line) {
   expected = model.fastest_pace(line)
   found = balance(line, plenty) catch e {

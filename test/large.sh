@@ -109,7 +109,7 @@ check_cards() {
   ' line.txt cards.txt
 }
 
-# The last of these takes about 12 s, and the others 3 s. The limit leaves room for a slow machine.
+# The last of these takes about 13 s, and the others 7 s. The limit leaves room for a slow machine.
 try_line() {
   echo "$1 tasks, $2 people, hard: $3"
   make_line "$1" "$2" "$3" > line.txt

@@ -51,7 +51,12 @@ pub fn balance(line: Line, effort: Int) -> Balanced {
 
   found = hunt.best else panic("a plan was found above")
   best = checked(line, tidy.tidy(hunt.problem, found), found.pace)
-  Balanced { plan: best, pace_bound: min(best.pace, bands.first()?.low else best.pace) }
+  pace_bound = bands.first()?.low else found.pace
+  if best.pace < pace_bound {
+    panic("tidying reached a pace that the search had ruled out")
+  }
+
+  Balanced { plan: best, pace_bound }
 }
 
 // A U has so many more ways to fill a station that the search can get lost among them. So it starts

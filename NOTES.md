@@ -4,7 +4,8 @@
 The spec is a brief, so these were decided without the owner.
 - **May a station be doubled up when no single task is too slow?** Taken as no. A station gets
   another worker only if one of its tasks, by itself, would hold up the line without them. So people
-  can be left spare while a station of several short tasks, tied to one bench, sets the pace.
+  can be left spare while a station of several short tasks, tied to one bench, sets the pace. Two
+  people at one bench make 120 an hour if its tasks take 31 s and 29 s, but 60 if both take 30 s.
 - **Does "doubles up" mean two at most?** Taken as two, unless the line's file allows more.
 - **What is "fixed equipment"?** Taken as machines that stand at numbered benches and can't be moved.
   A machine takes one unit at a time, and its worker stays with it for the whole task.
@@ -12,9 +13,15 @@ The spec is a brief, so these were decided without the owner.
   even though someone is qualified for every task.
 - **Should the output allow for breaks, faults or slower workers?** Taken as no: the hourly output is
   that of a line in full flow, with everyone working at the listed times.
+- **Should a worker's skill that no task needs be pointed out?** Taken as no, since people have skills
+  for other products. So `soldr` or `solder; test` quietly leaves someone unqualified.
+- **If both Thanh and Thành are listed, whom does `--absent thanh` mean?** Taken as Thanh, who could
+  otherwise not be named. A leader who meant Thành has only the "Absent" line to warn them.
 - **Should the cards be in Vietnamese?** Their fixed words are English. Names can be in any language.
 - **Should a very large line get a poor plan quickly, or a fair one slowly?** Taken as slowly: the
   search's first pass is always finished, even if that takes minutes. README.md has the sizes.
+- **Is ten seconds the right time to search a hard line?** Taken as yes, unless `--effort` asks for
+  more. A large U with many machines can then get a plan far from the best, as README.md says.
 
 ## Rules that must always hold
 1. Every task is on exactly one station's card.

@@ -27,22 +27,23 @@ Work 34.00 s + walking 1.60 s = 35.60 s each, so a unit every 17.80 s
 The search stops when it knows that no plan is faster, or else when its effort runs out. It then says
 how much faster a plan could be at most. `--effort 10` searches ten times as long. That's worth doing
 above some 25 people with scarce skills or many machines, where the first answer can be well short of
-the best. On made-up lines of about 80 people, its pace was from one to over four times the best.
+the best. On made-up U-shaped lines with many machines, its pace was up to 1.4 times the best with
+about 25 people, 2.3 times with 40, and six times with 80.
 
-The usual effort takes about five seconds. But a first, rough pass is always finished, and **nothing
-limits its time**, so lines beyond about 100 people or 1,000 tasks can take far longer. These times
-are for made-up lines:
+The usual effort takes about five seconds, or ten on a U. But a first, rough pass is always finished,
+and **nothing limits its time**, so lines beyond about 100 people or 1,000 tasks can take far longer.
+These times are for made-up U-shaped lines:
 
 | People | Tasks | Skills | Time |
 |-:|-:|-:|-:|
-| 100 | 1,000 | 5 | 3 s |
-| 100 | 1,000 | 50 | 9 s |
-| 100 | 3,000 | 20 | 12 s |
-| 300 | 1,300 | 20 | 10 s |
-| 500 | 2,200 | 20 | 46 s |
-| 1,000 | 4,000 | 5 | 9 s |
-| 1,000 | 4,300 | 20 | 5 min |
-| 10 | 10,000, with no prerequisites | 0 | 100 s, and 900 MB |
+| 100 | 1,000 | 5 | 5 s |
+| 100 | 1,000 | 50 | 6 s |
+| 100 | 3,000 | 20 | 5 s |
+| 300 | 1,300 | 20 | 7 s |
+| 500 | 2,200 | 20 | 24 s |
+| 1,000 | 4,000 | 5 | 16 s |
+| 1,000 | 4,300 | 20 | 3 min |
+| 10 | 10,000, with no prerequisites | 0 | 39 s, and 450 MB |
 
 It exits with 1 if it has no plan, 2 for a mistake in the file or the command, and 3 if it can't
 write the output. A file name of `-` reads standard input.
@@ -120,7 +121,10 @@ put into words.
 
 **Only tested:**
 - *Reading the file.* Lines are drawn at random, typed out in varied ways, and have to read back the
-  same. Splitting the absent names and ignoring their case and accents is tested by examples.
+  same. A note after a row, or an odd line ending, has to be refused or change nothing.
+- *Which spellings are the same name,* in the file and after `--absent`, and how that list is split.
+  These are tested by examples. A misspelled skill in a worker's row isn't noticed, and that worker
+  is taken to lack it.
 - *The printed cards and summary.* Separate code reads them back for over a thousand drawn lines,
   holds them to the rules and works out every figure again. Small lines go through the whole
   command. A script checks the built program's cards for up to 10,000 tasks and 1,000 people.
@@ -128,6 +132,7 @@ put into words.
   5 tasks and 4 people, it has to agree with a brute-force planner on over a thousand lines. Larger
   lines, of up to 60 stations and about 100 people, are built around a hidden plan with crews, machines
   and both arms in use, which it must never rule out. On 300 lines of up to 8 stations, it also has
-  to be as fast as that plan.
+  to be as fast as that plan. A U has to keep up with the plan for the same benches in a row, apart
+  from crossing at its bend.
 - *How long it takes.* Scripts allow a minute or two for a few large lines. The table above was
   measured by hand.

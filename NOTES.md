@@ -2,26 +2,10 @@
 
 ## Open questions
 The spec is a brief, so these were decided without the owner.
-- **May a station be doubled up when no single task is too slow?** Taken as no. A station gets
-  another worker only if one of its tasks, by itself, would hold up the line without them. So people
-  can be left spare while a station of several short tasks, tied to one bench, sets the pace. Two
-  people at one bench make 120 an hour if its tasks take 31 s and 29 s, but 60 if both take 30 s.
-- **Does "doubles up" mean two at most?** Taken as two, unless the line's file allows more.
-- **What is "fixed equipment"?** Taken as machines that stand at numbered benches and can't be moved.
-  A machine takes one unit at a time, and its worker stays with it for the whole task.
-- **May a worker walk past a colleague, or cross their path?** Taken as no. So a line can have no plan
-  even though someone is qualified for every task.
-- **Should the output allow for breaks, faults or slower workers?** Taken as no: the hourly output is
-  that of a line in full flow, with everyone working at the listed times.
 - **Should a worker's skill that no task needs be pointed out?** Taken as no, since people have skills
   for other products. So `soldr` or `solder; test` quietly leaves someone unqualified.
 - **If both Thanh and Thành are listed, whom does `--absent thanh` mean?** Taken as Thanh, who could
   otherwise not be named. A leader who meant Thành has only the "Absent" line to warn them.
-- **Should the cards be in Vietnamese?** Their fixed words are English. Names can be in any language.
-- **Should a very large line get a poor plan quickly, or a fair one slowly?** Taken as slowly: the
-  search's first pass is always finished, even if that takes minutes. README.md has the sizes.
-- **Is ten seconds the right time to search a hard line?** Taken as yes, unless `--effort` asks for
-  more. A large U with many machines can then get a plan far from the best, as README.md says.
 
 ## Rules that must always hold
 1. Every task is on exactly one station's card.
@@ -35,11 +19,28 @@ The spec is a brief, so these were decided without the owner.
 7. A station is doubled up only where one task is too slow for fewer people.
 
 ## Other rules
+The owner has settled these:
+- A station gets another worker only if one of its tasks, by itself, would hold up the line without
+  them. So people can be left spare while a station of several short tasks sets the pace. Two people
+  at one bench make 120 an hour if its tasks take 31 s and 29 s, but 60 if both take 30 s.
+- "Doubles up" means two people at most, unless the line's file allows more.
+- "Fixed equipment" is machines that stand at numbered benches and can't be moved. A machine takes
+  one unit at a time, and its worker stays with it for the whole task.
+- A worker never walks past a colleague, or crosses their path. So a line can have no plan even
+  though someone is qualified for every task.
+- The hourly output is that of a line in full flow, with everyone working at the listed times. It
+  doesn't allow for breaks, faults or slower workers.
+- The cards' fixed words are English. Names can be in any language.
+- The search's first pass is always finished, even if that takes minutes on a very large line.
+- A hard line is searched for about ten seconds, unless `--effort` asks for more. A large U with many
+  machines can then get a plan far from the best.
+- A comment can't follow a row. So that one isn't taken for a skill, a skill can only have `#` before
+  a digit: `press #2` is read, and `C#` is refused.
+
+The rest:
 - Ids, names and skills are the same whatever their case, the kind or number of spaces between their
   words, any invisible characters, and how an accent was typed. So Hòa and Hoà are one name.
 - None may hold a comma or a `|`, and an id or a name can't begin with `#`.
-- A comment can't follow a row. So that one isn't taken for a skill, a skill can only have `#` before
-  a digit, as in `press #2`.
 - Lines end with LF or CR LF. A control character other than a tab is refused, even in a comment.
 - Every row needs all its cells, even the empty ones. Sections and tasks can come in any order.
 - A time has at most two decimals and is at most a day, a task takes more than 0 s, and a line has at

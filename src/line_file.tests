@@ -179,6 +179,15 @@ test "a note after a worker's skills isn't taken for more skills" {
   expect read_line(sample.replace("Hùng |", "Hùng | press #2")).workers[1].skills == ["press #2"]
 }
 
+test "a note is refused whatever numbered skills come before it or in it" {
+  skills = each("press #2", "press #2, oven #10", "solder, #1 jig #2, #3")
+  note = each("  # not yet passed: solder, test", " #new, test", " # not press #3, test", " #")
+  refusal = "a comment needs a line of its own, and a skill can only have # before a digit"
+  expect mistake_with("Hùng |", "Hùng | {skills}") == "no mistake"
+  expect mistake_with("Hùng |", "Hùng | {skills}{note}") == "16: {refusal}"
+  expect mistake_with("| Solder ", "| {skills}{note}") == "12: {refusal}"
+}
+
 test "a damaged file is read or refused, without a panic" (position: u16, new_byte: u8?) {
   var bytes = copy sample.bytes
   at = Int(position) % bytes.size

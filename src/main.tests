@@ -80,6 +80,80 @@ test "nobody loses a skill by how it was typed" with scenarios {
   })
 }
 
+// Two tasks of 10 s each, which both need this skill.
+fn joints(workers: Str, skill: Str = "solder") -> Text {
+  """
+    [line]
+    shape | straight
+    benches | 2
+    walk | 1
+    [equipment]
+    Jig | 1
+    [tasks]
+    T1 | First joint | 10 | | {skill} | Jig
+    T2 | Second joint | 10 | T1 | {skill} |
+    [workers]
+    {workers}
+    """
+}
+
+// What's printed when only one person there has the skill.
+fn one_station(attendance: Str, busy: Str, spare: Str) -> Text {
+  """
+    Straight line, {attendance}
+
+    Output: 180.0 units an hour
+    Pace: a unit every 20.00 s, set by station 1
+    No faster plan exists.
+    Free for other work: {spare}
+
+    Station  Workers  Benches   Work  Walking   Pace
+          1  {busy}{" ".repeat(9 - busy.char_count())}1        20.00     0.00  20.00
+
+    ------------------------------------------------------------------------
+    STATION 1: {busy}
+    Bench  Task  Seconds  What to do
+        1  T1      10.00  First joint [Jig]
+        1  T2      10.00  Second joint
+    Work 20.00 s + walking 0.00 s = 20.00 s
+
+    """
+}
+
+test "warns of skills that no task needs" with scenarios {
+  with_tool(() => {
+    expect run_command("-", input: joints("An | soldr\nBình | solder")) == CommandResult {
+      stdout: one_station("2 of 2 workers present", busy: "Bình", spare: "An"),
+      stderr: "balance: warning: no task needs \"soldr\" (An)\n",
+    }
+
+    workers = "An | weld, hoa chat\nBình | HOÁ CHẤT\nChi | Hoa  Chat, hoa chat"
+    expect run_command("- --absent chi", input: joints(workers, "hóa chất")) == CommandResult {
+      stdout: one_station("2 of 3 workers present\nAbsent: Chi", busy: "Bình", spare: "An"),
+      stderr: "balance: warning: no task needs \"weld\" (An), \"hoa chat\" (An, Chi)\n",
+    }
+  })
+}
+
+test "a warning follows the reason for no plan, but not a refusal" with scenarios {
+  with_tool(() => {
+    text = joints("An | solder; test\nBình | solder")
+    expect run_command("- --absent binh", input: text) == refusal(1, """
+      no plan exists: nobody present is qualified for
+        T1 (First joint), which needs solder (absent: Bình)
+        T2 (Second joint), which needs solder (absent: Bình)
+      balance: warning: no task needs "solder; test" (An)
+      """)
+    expect run_command("- --absent Lam", input: text)
+      == refusal(2, "--absent: there's no worker called \"Lam\"")
+    expect run_command("-", input: joints("An | press #2  # not yet passed: solder, test"))
+      == refusal(
+        2,
+        "-:11: a comment needs a line of its own, and a skill can only have # before a digit",
+      )
+  })
+}
+
 test "says why there is no plan" with scenarios {
   with_tool(() => {
     expect run_command("-", input: torch.replace("Đức  | test", "Đức |")) == refusal(

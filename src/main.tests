@@ -194,6 +194,24 @@ test "a reader that goes away ends the tool with 141" with scenarios {
   })
 }
 
+// Works out the warning from the file's own rows, since their order and spelling were drawn too.
+fn skills_warning(line: Line, file: Str) -> Text {
+  var listed = List<(Text, Text)>()
+  for row in unicode.nfc(file).lines() {
+    [name, skills] = row.split('|').map(cell => cell.trim()) else continue
+    if line.workers.all(worker => worker.name != name) or skills.is_empty() { continue }
+    for skill in skills.split(',') { listed.push((skill.trim(), name)) }
+  }
+
+  var parts = List<Text>()
+  for skill, mentions in listed.group_by(mention => unicode.lower(mention.0)) {
+    if line.tasks.any(task => task.skills.has(skill)) { continue }
+    parts.push("\"{mentions[0].0}\" ({mentions.map(mention => mention.1).join(", ")})")
+  }
+
+  if parts.is_empty() { "" } else { "balance: warning: no task needs {parts.join(", ")}\n" }
+}
+
 // Runs the whole command on a drawn line's file, and sets what it prints beside the line itself.
 fn expect_true_answer(seed: Int) {
   line = drawn.random_line(seed)
@@ -202,9 +220,11 @@ fn expect_true_answer(seed: Int) {
     if not worker.is_present { arguments.extend(["--absent", unicode.upper(worker.name)]) }
   }
 
-  result = run_command(shlex.join(arguments), input: drawn.file_of(line, seed))
+  file = drawn.file_of(line, seed)
+  result = run_command(shlex.join(arguments), input: file)
+  warning = skills_warning(line, file)
   if model.fastest_pace(line) is some(fastest) {
-    expect result.exit_code == 0 and result.stderr == ""
+    expect result.exit_code == 0 and result.stderr == warning
     printout = cards.audit(line, result.stdout)
     expect (printout.pace, printout.pace_bound) == (fastest, fastest)
     return
@@ -212,6 +232,8 @@ fn expect_true_answer(seed: Int) {
 
   expect result.exit_code == 1 and result.stdout == ""
   expect result.stderr.starts_with("balance: no plan exists: ")
+  expect result.stderr.ends_with("\n{warning}")
+  expect not result.stderr.trim_suffix(warning).contains("warning")
 
   // Every task that nobody present can do is listed, with those who could.
   present = line.workers.filter(worker => worker.is_present)

@@ -2,8 +2,6 @@
 
 ## Open questions
 The spec is a brief, so these were decided without the owner.
-- **Should a worker's skill that no task needs be pointed out?** Taken as no, since people have skills
-  for other products. So `soldr` or `solder; test` quietly leaves someone unqualified.
 - **If both Thanh and Thành are listed, whom does `--absent thanh` mean?** Taken as Thanh, who could
   otherwise not be named. A leader who meant Thành has only the "Absent" line to warn them.
 
@@ -17,6 +15,8 @@ The spec is a brief, so these were decided without the owner.
 6. The pace is that of the slowest station, with its walking, and the hourly output never promises
    more than any station can make.
 7. A station is doubled up only where one task is too slow for fewer people.
+8. A warning never changes the plan, the standard output or the exit code.
+9. Every skill that a worker has and no task needs is pointed out, and no other.
 
 ## Other rules
 The owner has settled these:
@@ -59,4 +59,6 @@ The rest:
 - Cards are numbered in the order that the product first reaches them.
 - If any task has nobody qualified, there's no plan. All such tasks are listed, with the absent
   workers who could do them.
+- Skills that no task needs come in the order that the workers' rows first give them, in their first
+  spelling, and each one's workers in the file's order.
 - The same file and options always give the same plan, on any computer.

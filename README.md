@@ -48,6 +48,19 @@ These times are for made-up U-shaped lines:
 It exits with 1 if it has no plan, 2 for a mistake in the file or the command, and 3 if it can't
 write the output. A file name of `-` reads standard input.
 
+## Warnings
+Warnings go to standard error, after the cards or the reason that there's no plan. They change
+nothing else, and a run that's refused with exit 2 gives none.
+
+```text
+balance: warning: no task needs "soldr" (An, Chi), "hoa chat" (Bình)
+```
+
+This lists every skill that a worker has, present or absent, and no task needs. It may be mistyped,
+or just be for another product. The plan takes it as it's typed, so An can't solder.
+
+Other slips go unnoticed, such as a skill left out, or Hùng typed for Hưng.
+
 ## The line's file
 It's UTF-8 text. Rows have `|` between their cells, lists have commas, and a comment is a line that
 begins with `#` and a space. Times are in seconds, as 12.5 or 12,5.
@@ -115,6 +128,7 @@ it keeps these rules. A plan that failed it would stop the program, and not be p
 - The hourly output never asks a crew for more than an hour of work and walking.
 - Each name given to `--absent` marks a worker who goes by it, and nobody who goes by none of them is
   marked. The plan is checked against the very line that the search was given.
+- Every skill that a worker has and no task needs is found, with all who have it, and no other is.
 
 The proofs begin with the line as it was read, and end with the plan and its figures, before they're
 put into words.
@@ -123,11 +137,12 @@ put into words.
 - *Reading the file.* Lines are drawn at random, typed out in varied ways, and have to read back the
   same. A note after a row, or an odd line ending, has to be refused or change nothing.
 - *Which spellings are the same name,* in the file and after `--absent`, and how that list is split.
-  These are tested by examples. A misspelled skill in a worker's row isn't noticed, and that worker
-  is taken to lack it.
+  These are tested by examples.
 - *The printed cards and summary.* Separate code reads them back for over a thousand drawn lines,
   holds them to the rules and works out every figure again. Small lines go through the whole
   command. A script checks the built program's cards for up to 10,000 tasks and 1,000 people.
+- *The warnings' words and order,* and that they come last and leave the cards and exit code alone.
+  Separate code works out the warning about skills for each drawn line that goes through the command.
 - *The search, with "No faster plan exists", "None can be faster than" and "no plan exists".* Up to
   5 tasks and 4 people, it has to agree with a brute-force planner on over a thousand lines. Larger
   lines, of up to 60 stations and about 100 people, are built around a hidden plan with crews, machines

@@ -44,6 +44,38 @@ pub fn Worker.is_qualified_for(self, task: Task) -> Bool {
   task.skills.all(skill => @skills.has(skill))
 }
 
+// Returns each skill that no task needs, with the names of those who have it, present or not. Both
+// are in the order that the workers give them.
+pub fn Line.unneeded_skills(self) -> Map<Text, List<Text>> {
+  // None is missed, and nor is anyone who has it.
+  claim every worker in @workers {
+    every skill in worker.skills {
+      @needs(skill) or (result.get(skill) is some(names) and names.has(worker.name))
+    }
+  }
+
+  // No other skill is given, and nobody else.
+  claim every skill, names in result {
+    not @needs(skill) and not names.is_empty() and every name in names {
+      any worker in @workers { worker.name == name and worker.skills.has(skill) }
+    }
+  }
+
+  needed = Set.of(@tasks.flat_map(task => task.skills))
+  var unneeded = Map<Text, List<Text>>()
+  for worker in @workers {
+    for skill in worker.skills {
+      if not needed.has(skill) { unneeded.get_or_insert(skill, []).push(worker.name) }
+    }
+  }
+
+  unneeded
+}
+
+spec fn Line.needs(self, skill: Text) -> Bool {
+  any task in @tasks { task.skills.has(skill) }
+}
+
 pub fn Equipment.machines_at(self, bench: Bench) -> Int { @benches.count(each => each == bench) }
 
 // Names a task in a message.

@@ -34,7 +34,7 @@ fn load(file: cli.FileOrDash) -> Line {
   }
 }
 
-fn run(options: Options) {
+fn todays_line(options: Options) -> Line {
   var line = load(options.file)
   attendance.mark_absent(edit line.workers, options.absent) catch e {
     fail Failure.bad_input(match e {
@@ -43,7 +43,11 @@ fn run(options: Options) {
     })
   }
 
-  balanced = balance.balance(line, options.effort * balance.usual_effort) catch e {
+  line
+}
+
+fn print_plan(line: Line, effort: Effort) {
+  balanced = balance.balance(line, effort * balance.usual_effort) catch e {
     fail Failure.no_plan(match e {
       problem.Obstacle(obstacle) => report.obstacle(line, obstacle)
       balance.NoPlan(reason) => report.no_plan(reason)
@@ -55,20 +59,29 @@ fn run(options: Options) {
   }
 }
 
-fn complain(exit_code: u8, message: Str) -> u8 {
+fn warn(line: Line) uses Stderr {
+  for warning in report.warnings(line) { io.print_error("balance: warning: {warning}") }
+}
+
+// Returns the exit code.
+fn complain(failure: Failure) -> u8 {
+  (exit_code, message) = match failure {
+    :no_plan(text) => (u8(1), text)
+    :bad_input(text) => (u8(2), text)
+    :output_lost(text) => (u8(3), text)
+  }
+
   io.print_error("balance: {message}")
   exit_code
 }
 
 fn main() -> u8 {
   options = cli.read<Options>("balance") catch e { return cli.report(e) }
-  run(options) catch failure {
-    return match failure {
-      :no_plan(message) => complain(1, message)
-      :bad_input(message) => complain(2, message)
-      :output_lost(message) => complain(3, message)
-    }
-  }
+  line = todays_line(options) catch failure { return complain(failure) }
+  var exit_code: u8 = 0
+  print_plan(line, options.effort) catch failure { exit_code = complain(failure) }
 
-  0
+  // These come last, so that the cards don't push them off the screen.
+  warn(line)
+  exit_code
 }

@@ -1,5 +1,5 @@
 // Words the outcome for people: a summary for the line leader and a card for each station, or else
-// the reason that there is no plan.
+// the reason that there is no plan, and warnings of what may have been mistyped.
 import unicode
 import ./balance { Balanced, NoPlan }
 import ./line { Line, Task, Worker }
@@ -154,4 +154,9 @@ pub fn no_plan(reason: NoPlan) -> Text {
       + "benches the tasks can't be kept in order unless two stations share a bench or cross paths"
     :not_found => "no plan was found, though one may exist: try a higher --effort"
   }
+}
+
+pub fn warnings(line: Line) -> List<Text> {
+  skills = line.unneeded_skills().map((skill, names) => "\"{skill}\" ({names.join(", ")})")
+  if skills.is_empty() { [] } else { ["no task needs {skills.join(", ")}"] }
 }

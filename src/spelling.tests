@@ -59,6 +59,7 @@ test "two spellings match just if they're the same name" {
       is_same = row == other_row
       line = line_file.read_line(file("a||1||{first}|", "An|{second}"))
       expect line.workers[0].is_qualified_for(line.tasks[0]) == is_same
+      expect line.unneeded_skills().is_empty() == is_same
       expect is_read(file("{first}||1|||\nb||1|{second}||")) == is_same
       expect is_read(file("a||1|||{first}", equipment: "{second}|1")) == is_same
       expect is_read(file("a||1|||", "{first}|\n{second}|")) != is_same

@@ -154,6 +154,28 @@ test "a warning follows the reason for no plan, but not a refusal" with scenario
   })
 }
 
+test "warns when the wrong person may have been marked absent" with scenarios {
+  with_tool(() => {
+    text = joints("Thành | solder\nThanh | solder\nThạnh |")
+    expect run_command("- --absent thanh", input: text) == CommandResult {
+      stdout: one_station("2 of 3 workers present\nAbsent: Thanh", busy: "Thành", spare: "Thạnh"),
+      stderr: "balance: warning: Thanh is marked absent, but not Thành or Thạnh\n",
+    }
+
+    expect run_command("- --absent thanh,Thành", input: text) == refusal(1, """
+      no plan exists: nobody present is qualified for
+        T1 (First joint), which needs solder (absent: Thành, Thanh)
+        T2 (Second joint), which needs solder (absent: Thành, Thanh)
+      balance: warning: Thanh is marked absent, but not Thạnh
+      """)
+    expect run_command("- --absent Thành", input: text).stderr == ""
+    expect run_command("- --absent thanh,Thành,Thạnh", input: text)
+      == refusal(1, "no plan exists: nobody is present")
+    expect run_command("- --absent thanh,Lam", input: text)
+      == refusal(2, "--absent: there's no worker called \"Lam\"")
+  })
+}
+
 test "says why there is no plan" with scenarios {
   with_tool(() => {
     expect run_command("-", input: torch.replace("Đức  | test", "Đức |")) == refusal(

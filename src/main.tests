@@ -1,4 +1,5 @@
 // These tests run the real main on a simulated machine.
+import random
 import shlex
 import unicode
 import server/scenarios { CommandResult, run_command, start_command }
@@ -280,4 +281,46 @@ test "a drawn file gets the fastest plan on true cards, or a true refusal" (seed
 test "…and so do a fixed three hundred" with scenarios {
   set_time_limit(120s)
   with_tool(() => for seed in 0..300 { expect_true_answer(seed) })
+}
+
+// A row has a name without accents, and then others that are the same but for their accents.
+const alike_names: List<List<Text>> = [
+  ["Thanh", "Thành", "THẠNH"],
+  ["hung", "Hùng", "Hưng", "Hừng"],
+  ["Duc", "Đức", "Đuc"],
+  ["Thanh  Hoa", "Thanh Hoà", "Thành\u{a0}Hoa"],
+  ["Than", "Thân"],
+]
+
+// Lists some of those people in any order, and marks some of them absent in another.
+fn expect_true_warnings(seed: Int) {
+  var rng = random.new(seed)
+  var listed = alike_names.flat_map(row => row).filter(_ => rng.chance(0.8))
+  var absent = listed.filter(_ => rng.chance(0.5))
+  rng.shuffle(edit listed)
+  rng.shuffle(edit absent)
+
+  var warnings = ""
+  for name in listed.filter(name => absent.has(name)) {
+    row = alike_names.first_where(row => row[0] == name) else continue
+    present = listed.filter(other => row.has(other) and not absent.has(other))
+    if present.is_empty() { continue }
+    warnings.add("balance: warning: {name} is marked absent, but not {present.join(" or ")}\n")
+  }
+
+  // An is there to do the work, with a skill to spare.
+  file = joints("An | solder, weld" + listed.map(name => "\n{name} |").join(""))
+  typed = unicode.nfd(unicode.upper(absent.join(",")))
+  result = run_command(shlex.join(["-", "--absent", typed]), input: file)
+  expect result.stderr == warnings + "balance: warning: no task needs \"weld\" (An)\n"
+  expect result.exit_code == 0 and result.stdout.contains("STATION 1: An\n")
+
+  away = listed.filter(name => absent.has(name)).join(", ")
+  expect result.stdout.contains("\nAbsent: {away}\n") == not absent.is_empty()
+}
+
+test "each absent name that could have meant someone present is warned of, and no other"
+    with scenarios {
+  set_time_limit(120s)
+  with_tool(() => for seed in 0..200 { expect_true_warnings(seed) })
 }

@@ -1,9 +1,7 @@
 # Notes
 
 ## Open questions
-The spec is a brief, so these were decided without the owner.
-- **If both Thanh and Thành are listed, whom does `--absent thanh` mean?** Taken as Thanh, who could
-  otherwise not be named. A leader who meant Thành has only the "Absent" line to warn them.
+None.
 
 ## Rules that must always hold
 1. Every task is on exactly one station's card.
@@ -17,6 +15,8 @@ The spec is a brief, so these were decided without the owner.
 7. A station is doubled up only where one task is too slow for fewer people.
 8. A warning never changes the plan, the standard output or the exit code.
 9. Every skill that a worker has and no task needs is pointed out, and no other.
+10. The leader is always told when an absent worker's name is also that of a present one, without its
+    accents.
 
 ## Other rules
 The owner has settled these:
@@ -59,6 +59,7 @@ The rest:
 - Cards are numbered in the order that the product first reaches them.
 - If any task has nobody qualified, there's no plan. All such tasks are listed, with the absent
   workers who could do them.
+- Warnings about names come first. They, and the present workers in each, are in the file's order.
 - Skills that no task needs come in the order that the workers' rows first give them, in their first
   spelling, and each one's workers in the file's order.
 - The same file and options always give the same plan, on any computer.

@@ -53,11 +53,15 @@ Warnings go to standard error, after the cards or the reason that there's no pla
 nothing else, and a run that's refused with exit 2 gives none.
 
 ```text
+balance: warning: Thanh is marked absent, but not Thành or Thạnh
 balance: warning: no task needs "soldr" (An, Chi), "hoa chat" (Bình)
 ```
 
-This lists every skill that a worker has, present or absent, and no task needs. It may be mistyped,
-or just be for another product. The plan takes it as it's typed, so An can't solder.
+The first is given for each absent worker whose name is that of a present one without its accents.
+`--absent thanh` means Thanh if there is one, so type `--absent Thành` if it's Thành who is away.
+
+The second lists every skill that a worker has, present or absent, and no task needs. It may be
+mistyped, or just be for another product. The plan takes it as it's typed, so An can't solder.
 
 Other slips go unnoticed, such as a skill left out, or Hùng typed for Hưng.
 
@@ -129,6 +133,8 @@ it keeps these rules. A plan that failed it would stop the program, and not be p
 - Each name given to `--absent` marks a worker who goes by it, and nobody who goes by none of them is
   marked. The plan is checked against the very line that the search was given.
 - Every skill that a worker has and no task needs is found, with all who have it, and no other is.
+- Every absent worker whose name is a present one's without its accents is found, with all of those
+  who are present, and nobody else is.
 
 The proofs begin with the line as it was read, and end with the plan and its figures, before they're
 put into words.
@@ -136,13 +142,14 @@ put into words.
 **Only tested:**
 - *Reading the file.* Lines are drawn at random, typed out in varied ways, and have to read back the
   same. A note after a row, or an odd line ending, has to be refused or change nothing.
-- *Which spellings are the same name,* in the file and after `--absent`, and how that list is split.
-  These are tested by examples.
+- *Which spellings are the same name,* in the file and after `--absent`, how that list is split,
+  and what a name is without its accents. These are tested by examples.
 - *The printed cards and summary.* Separate code reads them back for over a thousand drawn lines,
   holds them to the rules and works out every figure again. Small lines go through the whole
   command. A script checks the built program's cards for up to 10,000 tasks and 1,000 people.
 - *The warnings' words and order,* and that they come last and leave the cards and exit code alone.
-  Separate code works out the warning about skills for each drawn line that goes through the command.
+  Separate code works them out for each drawn line that goes through the command, and for 200 lists
+  of people with like names.
 - *The search, with "No faster plan exists", "None can be faster than" and "no plan exists".* Up to
   5 tasks and 4 people, it has to agree with a brute-force planner on over a thousand lines. Larger
   lines, of up to 60 stations and about 100 people, are built around a hidden plan with crews, machines

@@ -66,4 +66,65 @@ fn find_worker(workers: [Worker], name: Str) -> Size {
     else fail NameProblem.unknown(name)
 }
 
+// An absent worker, and those present who have the same name but for their accents.
+pub data Namesakes { absent: Text, present: List<Text> }
+
+// Returns the absences that may have been meant for someone else, in the workers' order.
+pub fn namesakes(workers: [Worker]) -> List<Namesakes> {
+  // None is missed, and nor is anyone who may have been meant.
+  claim every away in workers {
+    every here in workers {
+      if not away.is_present
+          and here.is_present
+          and spelling.key(away.name) == without_accents(here.name) {
+        any found in result { found.absent == away.name and found.present.has(here.name) }
+      }
+    }
+  }
+
+  // Nobody else is named.
+  claim every found in result {
+    not found.present.is_empty()
+      and (any away in workers { away.name == found.absent and not away.is_present })
+      and every name in found.present {
+        spelling.key(found.absent) == without_accents(name)
+          and any here in workers { here.name == name and here.is_present }
+      }
+  }
+
+  by_plain_name = present_by_plain_name(workers)
+  var doubtful = List<Namesakes>()
+  for worker in workers {
+    if not worker.is_present and by_plain_name.get(spelling.key(worker.name)) is some(present) {
+      doubtful.push(Namesakes { absent: worker.name, present })
+    }
+  }
+
+  doubtful
+}
+
+fn present_by_plain_name(workers: [Worker]) -> Map<Text, List<Text>> {
+  claim every here in workers {
+    if here.is_present {
+      result.get(without_accents(here.name)) is some(names) and names.has(here.name)
+    }
+  }
+
+  claim every plain, names in result {
+    not names.is_empty() and every name in names {
+      plain == without_accents(name)
+        and any here in workers { here.name == name and here.is_present }
+    }
+  }
+
+  var groups = Map<Text, List<Text>>()
+  for worker in workers {
+    if worker.is_present {
+      groups.get_or_insert(without_accents(worker.name), []).push(worker.name)
+    }
+  }
+
+  groups
+}
+
 fn without_accents(name: Str) -> Text { text_search.fold(spelling.key(name)).replace("đ", "d") }

@@ -1,6 +1,7 @@
 // Words the outcome for people: a summary for the line leader and a card for each station, or else
 // the reason that there is no plan, and warnings of what may have been mistyped.
 import unicode
+import ./attendance
 import ./balance { Balanced, NoPlan }
 import ./line { Line, Task, Worker }
 import ./pace { Step }
@@ -157,6 +158,11 @@ pub fn no_plan(reason: NoPlan) -> Text {
 }
 
 pub fn warnings(line: Line) -> List<Text> {
+  var found = attendance.namesakes(line.workers).map(alike => {
+    "{alike.absent} is marked absent, but not {alike.present.join(" or ")}"
+  })
+
   skills = line.unneeded_skills().map((skill, names) => "\"{skill}\" ({names.join(", ")})")
-  if skills.is_empty() { [] } else { ["no task needs {skills.join(", ")}"] }
+  if not skills.is_empty() { found.push("no task needs {skills.join(", ")}") }
+  found
 }

@@ -40,17 +40,18 @@ expect_exit 3 sh -c '"$0" "$1" > /dev/full' "$PROGRAM" "$charger"
 expect_text err 'the output is incomplete'
 
 # A warning is the last thing on the screen, and changes nothing even if it can't be written.
-{ cat "$charger"; echo 'Vy | soldr'; } > slips.txt
-echo 'balance: warning: no task needs "soldr" (Vy)' > warnings
-expect_exit 0 "$PROGRAM" slips.txt
+{ cat "$charger"; echo 'Vy | soldr'; echo 'Vỹ |'; } > slips.txt
+echo 'balance: warning: Vy is marked absent, but not Vỹ' > warnings
+echo 'balance: warning: no task needs "soldr" (Vy)' >> warnings
+expect_exit 0 "$PROGRAM" slips.txt -a vy
 cmp err warnings
 mv out cards
-expect_exit 0 sh -c '"$0" slips.txt 2>&1' "$PROGRAM"
+expect_exit 0 sh -c '"$0" slips.txt -a vy 2>&1' "$PROGRAM"
 cat cards warnings | cmp - out
-expect_exit 0 sh -c '"$0" slips.txt 2> /dev/full' "$PROGRAM"
+expect_exit 0 sh -c '"$0" slips.txt -a vy 2> /dev/full' "$PROGRAM"
 cmp cards out
 
-expect_exit 3 sh -c '"$0" slips.txt > /dev/full' "$PROGRAM"
+expect_exit 3 sh -c '"$0" slips.txt -a vy > /dev/full' "$PROGRAM"
 tail -n +2 err | cmp - warnings
 
 expect_exit 0 "$PROGRAM" --help

@@ -60,6 +60,7 @@ The rest:
 - If any task has nobody qualified, there's no plan. All such tasks are listed, with the absent
   workers who could do them.
 - Warnings about names come first. They, and the present workers in each, are in the file's order.
+- Warnings are given even if the cards can't be written, or their reader stops early, as `head` does.
 - Skills that no task needs come in the order that the workers' rows first give them, in their first
   spelling, and each one's workers in the file's order.
 - The same file and options always give the same plan, on any computer.

@@ -135,6 +135,8 @@ it keeps these rules. A plan that failed it would stop the program, and not be p
 - Every skill that a worker has and no task needs is found, with all who have it, and no other is.
 - Every absent worker whose name is a present one's without its accents is found, with all of those
   who are present, and nobody else is.
+- The step that warns follows every attempt at a plan, whether or not that ends in cards. It can't
+  write to standard output.
 
 The proofs begin with the line as it was read, and end with the plan and its figures, before they're
 put into words.

@@ -21,8 +21,8 @@ Options is cli.Cli { file as "FILE", absent as "-a --absent NAMES" }
 
 type Effort = Int where 1 <= it <= 1_000_000
 
-// Each holds the message for the user.
-type Failure = no_plan(Text) | bad_input(Text) | output_lost(Text)
+// The text is the message for the user.
+type Failure = no_plan(Text) | bad_input(Text) | output_lost(Text) | reader_gone
 
 fn load(file: cli.FileOrDash) -> Line {
   bytes = io.reader_or_stdin(file.path()).read_all() catch e { fail Failure.bad_input("{e}") }
@@ -54,7 +54,9 @@ fn print_plan(line: Line, effort: Effort) {
     })
   }
 
-  io.with_stdout(add => add(report.report(balanced))) catch e {
+  // Other ways to print would end the program at a closed pipe, before it has given its warnings.
+  io.write_stdout(report.report(balanced)) catch e {
+    if e.reason is :closed { fail Failure.reader_gone }
     fail Failure.output_lost("the output is incomplete: {e.text()}")
   }
 }
@@ -69,6 +71,7 @@ fn complain(failure: Failure) -> u8 {
     :no_plan(text) => (u8(1), text)
     :bad_input(text) => (u8(2), text)
     :output_lost(text) => (u8(3), text)
+    :reader_gone => return 141  // Commands end quietly with this after `| head`.
   }
 
   io.print_error("balance: {message}")
@@ -76,6 +79,11 @@ fn complain(failure: Failure) -> u8 {
 }
 
 fn main() -> u8 {
+  // However the planning ends, that line's warnings follow it, and they come at no other time.
+  claim after print_plan(planned, _) returned _ { warn(planned) called }
+  claim after print_plan(planned, _) failed { warn(planned) called }
+  claim before warn(warned) { print_plan(line: warned) called }
+
   options = cli.read<Options>("balance") catch e { return cli.report(e) }
   line = todays_line(options) catch failure { return complain(failure) }
   var exit_code: u8 = 0

@@ -2,7 +2,7 @@
 import random
 import shlex
 import unicode
-import server/scenarios { CommandResult, run_command, start_command }
+import server/scenarios { CommandResult, run_command, start_command, write_file }
 import ./cards
 import ./drawn
 import ./model
@@ -214,6 +214,20 @@ test "a reader that goes away ends the tool with 141" with scenarios {
     process = start_command("torch.txt")
     process.close_output()
     expect process.wait_for_exit(1m) == 141
+  })
+}
+
+test "…and the warnings are still given" with scenarios {
+  with_tool(() => {
+    write_file("slips.txt", joints("Thành | solder\nThanh | soldr"))
+    process = start_command("slips.txt --absent thanh")
+    process.close_output()
+    expect process.wait_for_exit(1m) == 141
+    expect process.stderr() == """
+      balance: warning: Thanh is marked absent, but not Thành
+      balance: warning: no task needs "soldr" (Thanh)
+
+      """
   })
 }
 

@@ -136,7 +136,7 @@ it keeps these rules. A plan that failed it would stop the program, and not be p
 - Every absent worker whose name is a present one's without its accents is found, with all of those
   who are present, and nobody else is.
 - The step that warns follows every attempt at a plan, whether or not that ends in cards. It can't
-  write to standard output.
+  change the plan or write to standard output.
 
 The proofs begin with the line as it was read, and end with the plan and its figures, before they're
 put into words.
@@ -149,9 +149,9 @@ put into words.
 - *The printed cards and summary.* Separate code reads them back for over a thousand drawn lines,
   holds them to the rules and works out every figure again. Small lines go through the whole
   command. A script checks the built program's cards for up to 10,000 tasks and 1,000 people.
-- *The warnings' words and order,* and that they come last and leave the cards and exit code alone.
-  Separate code works them out for each drawn line that goes through the command, and for 200 lists
-  of people with like names.
+- *That what's found is printed as warnings,* in the right words and order, and leaves the exit code
+  alone. Separate code works them out for each drawn line that goes through the command, and for 200
+  lists of people with like names. A script checks them for 4,000 people.
 - *The search, with "No faster plan exists", "None can be faster than" and "no plan exists".* Up to
   5 tasks and 4 people, it has to agree with a brute-force planner on over a thousand lines. Larger
   lines, of up to 60 stations and about 100 people, are built around a hidden plan with crews, machines

@@ -54,5 +54,18 @@ cmp cards out
 expect_exit 3 sh -c '"$0" slips.txt -a vy > /dev/full' "$PROGRAM"
 tail -n +2 err | cmp - warnings
 
+# However many slips there are, none is left out.
+awk 'BEGIN {
+  print "[line]\nshape|straight\nbenches|1\nwalk|1\n[tasks]\nt||1|||\n[workers]"
+  for (n = 1; n <= 2000; n++) {
+    print "Thanh " n "|s" n "\nThành " n "|"
+    print "balance: warning: Thanh " n " is marked absent, but not Thành " n > "warnings"
+    skills = skills ", \"s" n "\" (Thanh " n ")"
+  }
+  print "balance: warning: no task needs" substr(skills, 2) > "warnings"
+}' > slips.txt
+expect_exit 0 "$PROGRAM" slips.txt -a "$(seq -s , -f 'thanh %g' 2000)"
+cmp err warnings
+
 expect_exit 0 "$PROGRAM" --help
 expect_text out usage

@@ -1,7 +1,11 @@
 # Notes
 
 ## Open questions
-None.
+1. Should `--save` go ahead when the cards can't be written? For now it doesn't, since the list of
+   changes would be lost along with the old plan. It does if their reader only stops early.
+2. Should an empty file be refused by `--from`? For now it's a plan that leaves everything out.
+3. Is a worker still at an old bench that has no tasks? For now that bench counts as one of theirs, so
+   they're listed as a change unless it gets a task.
 
 ## Rules that must always hold
 1. Every task is on exactly one station's card.
@@ -17,6 +21,12 @@ None.
 9. Every skill that a worker has and no task needs is pointed out, and no other.
 10. The leader is always told when an absent worker's name is also that of a present one, without its
     accents.
+11. The list of changes is exact: everything on it changed, and nothing else did.
+12. Starting from an old plan never costs output, except down to what `--enough` allows.
+13. Whatever the old plan says, today's keeps rules 1 to 7.
+14. An old plan that still keeps every rule, and is fast enough, comes back unchanged.
+15. `--save` replaces its file whole or leaves it untouched, and never replaces one that's neither
+    empty nor headed `[plan]`.
 
 ## Other rules
 The owner has settled these:
@@ -54,8 +64,8 @@ The rest:
 - The pace is rounded up to a hundredth of a second, and the output down to a tenth of a unit.
 - A U is first planned as if it were straight, and its plan is at least as fast as that one would be
   on the U. The exception is where crossing the bend would leave a crew with no task that's too slow.
-- Once the pace is found, tasks are moved to cut walking and then to even out the stations. Workers
-  that the plan doesn't use are listed as free for other work.
+- Once the pace is found, tasks are moved to cut walking and then to even out the stations, but not
+  away from an old plan. Workers that the plan doesn't use are listed as free for other work.
 - Cards are numbered in the order that the product first reaches them.
 - If any task has nobody qualified, there's no plan. All such tasks are listed, with the absent
   workers who could do them.
@@ -63,4 +73,11 @@ The rest:
 - Warnings are given even if the cards can't be written, or their reader stops early, as `head` does.
 - Skills that no task needs come in the order that the workers' rows first give them, in their first
   spelling, and each one's workers in the file's order.
-- The same file and options always give the same plan, on any computer.
+- In a plan's file, names need their accents. A worker who is twice in one row counts once.
+- A task that's new to a bench comes after those that stay there, unless one of them needs it first.
+- If the search without `--from` gives up, any plan that's found from the old one is fast enough.
+- `--enough` takes 300,5 as well as 300.5, and is printed with one decimal, as the output is.
+- For `--save`, a file with only white space is empty, and comments can come before `[plan]`. A
+  folder, a device or a file that can't be read is a failed save.
+- The cards and the warnings are still given when a save fails.
+- The same files and options always give the same plan, on any computer.

@@ -1,4 +1,4 @@
-// balance FILE [--absent NAMES] [--effort N]
+// balance FILE [--absent NAMES] [--effort N] [--save FILE]
 //
 // Reads a line from its file, divides the work, and prints the station cards.
 import cli
@@ -7,6 +7,8 @@ import ./attendance
 import ./balance
 import ./line { Line }
 import ./line_file
+import ./plan { Plan }
+import ./plan_file
 import ./problem
 import ./report
 
@@ -15,9 +17,12 @@ data Options {
   file: cli.FileOrDash,  // the line's tasks, equipment and workers
   absent: List<Text>,    // who is away today, with commas between the names
   effort: Effort = 1,    // search N times as long for a faster plan
+  save: cli.File?,       // also write the plan to this file
 }
 
-Options is cli.Cli { file as "FILE", absent as "-a --absent NAMES" }
+Options is cli.Cli {
+  file as "FILE", absent as "-a --absent NAMES", save as "--save FILE"
+}
 
 type Effort = Int where 1 <= it <= 1_000_000
 
@@ -46,8 +51,39 @@ fn todays_line(options: Options) -> Line {
   line
 }
 
-fn print_plan(line: Line, effort: Effort) {
-  balanced = balance.balance(line, effort * balance.usual_effort) catch e {
+// Fails if that can't be told. Only a plain file is read, since a pipe or a device may never end.
+fn may_replace(path: Path) -> Bool {
+  stat = io.stat(path) else return true
+  if stat.kind is not :file { fail io.error(path, :not_file) }
+  plan_file.is_replaceable(io.read(path))
+}
+
+fn not_a_plan(file: cli.File) -> Text { "{file.text()} is neither empty nor headed [plan]" }
+
+// Any other trouble with the file is left until the save, so that there are still cards.
+fn refuse_wrong_target(file: cli.File) {
+  is_allowed = may_replace(file.path()) catch _ { return }
+  if not is_allowed { fail Failure.bad_input("--save: {not_a_plan(file)}") }
+}
+
+// The file is looked at again, since the search may have taken minutes.
+fn save(file: cli.File, plan: Plan) {
+  claim before io.save(path, _) { last may_replace(path) returned true }
+
+  path = file.path()
+  {
+    if not may_replace(path) {
+      fail Failure.output_lost("the plan wasn't saved: {not_a_plan(file)}")
+    }
+
+    io.save(path, plan_file.text_of(plan))
+  } catch io.Error(e) {
+    fail Failure.output_lost("the plan wasn't saved: {e.text()}")
+  }
+}
+
+fn print_plan(line: Line, options: Options) {
+  balanced = balance.balance(line, options.effort * balance.usual_effort) catch e {
     fail Failure.no_plan(match e {
       problem.Obstacle(obstacle) => report.obstacle(line, obstacle)
       balance.NoPlan(reason) => report.no_plan(reason)
@@ -55,10 +91,18 @@ fn print_plan(line: Line, effort: Effort) {
   }
 
   // Other ways to print would end the program at a closed pipe, before it has given its warnings.
+  var is_reader_gone = false
   io.write_stdout(report.report(balanced)) catch e {
-    if e.reason is :closed { fail Failure.reader_gone }
-    fail Failure.output_lost("the output is incomplete: {e.text()}")
+    if e.reason is not :closed {
+      unsaved = if options.save is none { "" } else { ", so the plan wasn't saved" }
+      fail Failure.output_lost("the output is incomplete{unsaved}: {e.text()}")
+    }
+
+    is_reader_gone = true
   }
+
+  if options.save is some(file) { save(file, balanced.plan) }
+  if is_reader_gone { fail Failure.reader_gone }
 }
 
 fn warn(line: Line) uses Stderr {
@@ -86,8 +130,12 @@ fn main() -> u8 {
 
   options = cli.read<Options>("balance") catch e { return cli.report(e) }
   line = todays_line(options) catch failure { return complain(failure) }
+  if options.save is some(file) {
+    refuse_wrong_target(file) catch failure { return complain(failure) }
+  }
+
   var exit_code: u8 = 0
-  print_plan(line, options.effort) catch failure { exit_code = complain(failure) }
+  print_plan(line, options) catch failure { exit_code = complain(failure) }
 
   // These come last, so that the cards don't push them off the screen.
   warn(line)

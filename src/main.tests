@@ -2,7 +2,7 @@
 import random
 import shlex
 import unicode
-import server/scenarios { CommandResult, run_command, start_command, write_file }
+import server/scenarios { CommandResult, read_file, run_command, start_command, write_file }
 import ./cards
 import ./drawn
 import ./model
@@ -337,4 +337,64 @@ test "each absent name that could have meant someone present is warned of, and n
     with scenarios {
   set_time_limit(120s)
   with_tool(() => for seed in 0..200 { expect_true_warnings(seed) })
+}
+
+const torch_plan = "[plan]\n1 | An | T1\n2 | Hùng, Lan | T2\n3 | Đức | T3\n"
+
+test "saves the plan that it prints, in place of nothing or of another plan" with scenarios {
+  with_tool(() => {
+    if each(false, true) {
+      write_file("plan.txt", each("", "# Monday\n[Plan]\n9 | Vy | T9\n"))
+    }
+
+    expect run_command("torch.txt --save plan.txt") == run_command("torch.txt")
+    expect read_file("plan.txt") == torch_plan
+  })
+}
+
+test "never replaces a file that isn't a plan" with scenarios {
+  with_tool(() => {
+    write_file("slips.txt", joints("An | soldr\nBình | solder"))
+    expect run_command(each("torch.txt", "slips.txt") + " --save torch.txt")
+      == refusal(2, "--save: torch.txt is neither empty nor headed [plan]")
+    expect read_file("torch.txt") == torch
+  })
+}
+
+test "saves nothing if there's no plan" with scenarios {
+  with_tool(() => {
+    write_file("plan.txt", torch_plan)
+    expect run_command("torch.txt -a duc --save plan.txt").exit_code == 1
+    expect run_command("torch.txt -a duc --save new.txt").exit_code == 1
+    expect read_file("plan.txt") == torch_plan and read_file("new.txt") is none
+  })
+}
+
+test "a failed save exits with 3, after the cards and before the warnings" with scenarios {
+  with_tool(() => {
+    text = joints("An | soldr\nBình | solder")
+    usual = run_command("-", input: text)
+    expect run_command("- --save nowhere/plan.txt", input: text) == CommandResult {
+      exit_code: 3,
+      stdout: usual.stdout,
+      stderr: "balance: the plan wasn't saved: \"nowhere/plan.txt\": no such file or folder\n"
+        + usual.stderr,
+    }
+  })
+}
+
+test "the plan is saved even if the cards' reader has gone" with scenarios {
+  with_tool(() => {
+    process = start_command("torch.txt --save plan.txt")
+    process.close_output()
+    expect process.wait_for_exit(1m) == 141
+    expect read_file("plan.txt") == torch_plan
+  })
+}
+
+test "a kill, a power cut or a failing disk leaves the old plan or the new one" with scenarios {
+  with_tool(() => {
+    write_file("plan.txt", torch_plan)
+    scenarios.check_all_or_nothing("torch.txt -a lan --save plan.txt")
+  })
 }

@@ -16,11 +16,14 @@ pub data Mistake { line_number: Int? = none, message: Text }
 
 pub fn Row.mistake(self, message: Str) -> Mistake { Mistake { line_number: @line_number, message } }
 
+pub fn trimmed_lines(text: Str) -> List<Text> {
+  text.trim_prefix("\u{feff}").lines().map(raw => unicode.trim(raw).replace("\t", " "))
+}
+
 pub fn rows(text: Str) -> List<Row> {
   var found = List<Row>(), section: Section? = none
-  for index, raw in text.trim_prefix("\u{feff}").lines() {
+  for index, line in trimmed_lines(text) {
     line_number = index + 1
-    line = unicode.trim(raw).replace("\t", " ")
 
     // Comments are checked too, since an editor may show what follows such a character as a row.
     if line.char_list().any(c => c.is_unsafe_to_print()) {

@@ -39,6 +39,20 @@ expect_text err 'no such file or folder'
 expect_exit 3 sh -c '"$0" "$1" > /dev/full' "$PROGRAM" "$charger"
 expect_text err 'the output is incomplete'
 
+# Then the old plan is kept. Nor is a folder, a device or a pipe replaced, or waited for.
+echo '[plan]' > usual.txt
+expect_exit 3 sh -c '"$0" "$1" --save usual.txt > /dev/full' "$PROGRAM" "$charger"
+expect_text err "so the plan wasn't saved"
+echo '[plan]' | cmp - usual.txt
+mkfifo pipe
+for target in . /dev/full pipe nowhere/usual.txt; do
+  expect_exit 3 timeout 60 "$PROGRAM" "$charger" --save "$target"
+  expect_text err "the plan wasn't saved"
+done
+
+expect_exit 0 "$PROGRAM" "$charger" --save usual.txt
+expect_text usual.txt '5 | Chi, Hùng | T09, T10'
+
 # A warning is the last thing on the screen, and changes nothing even if it can't be written.
 { cat "$charger"; echo 'Vy | soldr'; echo 'Vỹ |'; } > slips.txt
 echo 'balance: warning: Vy is marked absent, but not Vỹ' > warnings

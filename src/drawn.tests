@@ -1,9 +1,10 @@
-// Draws lines at random, and writes them as files in all the ways that people might. It calls none
-// of the program's code.
+// Draws lines and old plans at random, and writes them as files in all the ways that people might.
+// It calls none of the program's code.
 import random
 import unicode
 import ./floor { Bench, Floor }
 import ./line { Equipment, Line, Task, Worker }
+import ./old_plan { OldPlan, Place }
 
 const task_names: List<Text> = ["Lấy vỏ", "", "Fit screw #2, gently"]
 const given_names: List<Text> = ["An", "Hùng", "Đức", "Nguyễn Thị Yến"]
@@ -63,6 +64,59 @@ pub fn file_of(line: Line, seed: Int) -> Text {
 
   typist.rng.shuffle(edit sections)
   sections.flat_map(rows => rows).join(if typist.rng.chance(0.5) { "\n" } else { "\r\n" })
+}
+
+// Puts people and tasks anywhere, or nowhere.
+pub fn random_plan(line: Line, seed: Int) -> OldPlan {
+  var rng = random.stream(seed, 2)
+  var plan = OldPlan {
+    places: List.filled(line.tasks.size, none),
+    benches: List.filled(line.workers.size, List<Bench>()),
+  }
+
+  stir(edit plan, line, 2 * (line.tasks.size + line.workers.size), edit rng)
+  plan
+}
+
+// Moves this many people and tasks at random, with no thought for the rules.
+pub fn stir(edit plan: OldPlan, line: Line, moves: Int, edit rng: random.Rng) {
+  all_benches = List.filled_by(line.floor.bench_count, at => Bench(at + 1))
+  for _ in 0..moves {
+    if rng.chance(0.5) {
+      count = min([0, 1, 1, 1, 2, 3][rng.below(6)], all_benches.size)
+      plan.benches[rng.below(line.workers.size)] = rng.sample(all_benches, count).sorted()
+    } else {
+      place = Place { bench: rng.between(1, all_benches.size), turn: rng.below(line.tasks.size) }
+      plan.places[rng.below(line.tasks.size)] = if rng.chance(0.9) { place } else { none }
+    }
+  }
+
+  for bench in all_benches {
+    for turn, task in tasks_at(plan, bench) { plan.places[task] = Place { bench, turn } }
+  }
+}
+
+pub fn tasks_at(plan: OldPlan, bench: Int) -> List<Size> {
+  List
+    .filled_by(plan.places.size, task => Size(task))
+    .filter(task => plan.places[task] is some(place) and place.bench == bench)
+    .sorted_by(task => plan.places[task]?.turn else panic("it has a place"))
+}
+
+pub fn file_of_plan(plan: OldPlan, line: Line, seed: Int) -> Text {
+  var typist = Typist { rng: random.stream(seed, 3) }, rows = List<Text>()
+  for bench in 1..=line.floor.bench_count {
+    var names = List<Text>()
+    for at, worker in line.workers {
+      if plan.benches[at].has(Bench(bench)) { names.push(worker.name) }
+    }
+
+    ids = tasks_at(plan, bench).map(task => typist.any_case(line.tasks[task].id))
+    if names.is_empty() and ids.is_empty() and typist.rng.chance(0.7) { continue }
+    rows.push(typist.row(["{bench}", typist.list(names), ids.join(", ")]))
+  }
+
+  typist.section("plan", rows).join(if typist.rng.chance(0.5) { "\n" } else { "\r\n" })
 }
 
 type Typist { rng: random.Rng }

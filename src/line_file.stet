@@ -74,6 +74,11 @@ fn Settings.max_crew(self) -> CrewSize {
 
 fn read_bench(cell: Str) -> Bench? { Bench.of(try cell.to_int()) }
 
+pub fn read_bench_on(floor_plan: Floor, row: Row, item: Str) -> Bench {
+  if read_bench(item) is some(bench) and bench <= floor_plan.bench_count { return bench }
+  fail row.mistake("expected a bench from 1 to {floor_plan.bench_count}, but found \"{item}\"")
+}
+
 fn read_time(row: Row, column: Size) -> Time {
   cell = row.cells[column]
   sheet.read_seconds(cell) else fail row.mistake(
@@ -100,15 +105,7 @@ fn index_names(rows: [Row]) -> Map<Text, Size> {
 }
 
 fn read_equipment(row: Row, floor_plan: Floor) -> Equipment {
-  var benches = List<Bench>()
-  for item in sheet.items(row.cells[1]) {
-    if read_bench(item) is some(bench) and bench <= floor_plan.bench_count {
-      benches.push(bench)
-    } else {
-      fail row.mistake("expected a bench from 1 to {floor_plan.bench_count}, but found \"{item}\"")
-    }
-  }
-
+  benches = sheet.items(row.cells[1]).map(item => read_bench_on(floor_plan, row, item))
   if benches.is_empty() {
     fail row.mistake("\"{row.cells[0]}\" needs a bench to stand at")
   }

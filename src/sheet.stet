@@ -1,4 +1,5 @@
-// Splits a line's file into its sections, rows and cells, and reads the numbers in them.
+// Splits a line's or a plan's file into its sections, rows and cells, and reads the numbers in
+// them.
 import unicode
 import ./floor { Time }
 
@@ -7,7 +8,10 @@ pub table Section | columns: Str {
   equipment       | "name | benches"
   tasks           | "id | name | seconds | after | skills | equipment"
   workers         | "name | skills"
+  plan            | "bench | workers | tasks"
 }
+
+const line_sections: List<Section> = [:line, :equipment, :tasks, :workers]
 
 pub data Row { section: Section, line_number: Int, cells: List<Text> }
 
@@ -20,7 +24,7 @@ pub fn trimmed_lines(text: Str) -> List<Text> {
   text.trim_prefix("\u{feff}").lines().map(raw => unicode.trim(raw).replace("\t", " "))
 }
 
-pub fn rows(text: Str) -> List<Row> {
+pub fn rows(text: Str, allowed: [Section] = line_sections) -> List<Row> {
   var found = List<Row>(), section: Section? = none
   for index, line in trimmed_lines(text) {
     line_number = index + 1
@@ -32,12 +36,15 @@ pub fn rows(text: Str) -> List<Row> {
 
     if line.is_empty() or is_comment(line, line_number) { continue }
     if line.starts_with("[") and not line.contains("|") {
-      section = read_heading(line, line_number)
+      section = read_heading(line, line_number, allowed)
       continue
     }
 
-    current = section
-      else fail Mistake { line_number, message: "expected a heading first, such as [line]" }
+    current = section else fail Mistake {
+      line_number,
+      message: "expected a heading first, such as [{allowed[0].name}]",
+    }
+
     found.push(read_row(current, line, line_number))
   }
 
@@ -56,9 +63,13 @@ fn is_comment(line: Str, line_number: Int) -> Bool {
   line.starts_with("#")
 }
 
-fn read_heading(line: Str, line_number: Int) -> Section {
-  Section.all.first_where(section => line.lower_ascii() == "[{section.name}]")
-    else fail Mistake { line_number, message: "expected [line], [equipment], [tasks] or [workers]" }
+fn read_heading(line: Str, line_number: Int, allowed: [Section]) -> Section {
+  var headings = allowed.map(section => "[{section.name}]")
+  if headings.find(line.lower_ascii()) is some(at) { return allowed[at] }
+
+  last = headings.pop() else panic("every file has a section")
+  others = if headings.is_empty() { "" } else { "{headings.join(", ")} or " }
+  fail Mistake { line_number, message: "expected {others}{last}" }
 }
 
 // A short row is refused and not filled out with blanks, since a task whose skill was left off

@@ -139,7 +139,7 @@ fn Hunt.narrow(edit self, band: Band, width: Int, edit budget: Budget) -> Band {
 }
 
 // A layout that fails here is a bug in this program, and not a line that has no plan.
-fn checked(line: Line, layout: Layout, promised_pace: Int) -> Plan {
+pub fn checked(line: Line, layout: Layout, promised_pace: Int) -> Plan {
   found = plan.check(line, layout) catch rule { panic("a layout broke the rule {rule.name}") }
   if found.pace > promised_pace { panic("a layout is slower than it was meant to be") }
   found

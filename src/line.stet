@@ -13,6 +13,7 @@ pub data Task {
   after: List<Size> = [],   // its prerequisites, as positions in the line's tasks
   skills: List<Text> = [],  // all of which its worker needs
   equipment: Size? = none,  // a position in the line's equipment
+  line_number: Int = 0,     // of its row in the file, whose order may not be the line's
 }
 
 pub data Worker { name: Text, skills: List<Text> = [], is_present: Bool = true }

@@ -160,7 +160,15 @@ fn read_task(
     equipment = kind
   }
 
-  Task { id: row.cells[0], name: row.cells[1], time, after, skills: skills.read(row, 4), equipment }
+  Task {
+    id: row.cells[0],
+    name: row.cells[1],
+    time,
+    after,
+    skills: skills.read(row, 4),
+    equipment,
+    line_number: row.line_number,
+  }
 }
 
 // Moves tasks up the list where a task above needs them. The rest keep the file's order.

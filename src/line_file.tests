@@ -27,9 +27,16 @@ test "reads every part of a line, with prerequisites first" {
     max_crew: 3,
     equipment: [Equipment { name: "Tester", benches: [2, 5, 5] }],
     tasks: [
-      Task { id: "solder", name: "Hàn dây", time: 1250, skills: ["Solder"] },
-      Task { id: "test", time: 800, after: [0], skills: ["test", "Solder"], equipment: 0 },
-      Task { id: "pack", name: "Đóng gói", time: 400, after: [1] },
+      Task { id: "solder", name: "Hàn dây", time: 1250, skills: ["Solder"], line_number: 12 },
+      Task {
+        id: "test",
+        time: 800,
+        after: [0],
+        skills: ["test", "Solder"],
+        equipment: 0,
+        line_number: 13,
+      },
+      Task { id: "pack", name: "Đóng gói", time: 400, after: [1], line_number: 11 },
     ],
     workers: [Worker { name: "Lan", skills: ["Solder", "test"] }, Worker { name: "Hùng" }],
   }

@@ -1,4 +1,4 @@
-// balance FILE [--absent NAMES] [--effort N] [--save FILE]
+// balance FILE [--absent NAMES] [--effort N] [--from FILE] [--save FILE]
 //
 // Reads a line from its file, divides the work, and prints the station cards.
 import cli
@@ -7,21 +7,25 @@ import ./attendance
 import ./balance
 import ./line { Line }
 import ./line_file
+import ./old_plan { OldPlan }
 import ./plan { Plan }
 import ./plan_file
 import ./problem
 import ./report
+import ./revise
+import ./sheet { Mistake }
 
 // Divides a product's assembly tasks among the workers present, and prints station cards.
 data Options {
   file: cli.FileOrDash,  // the line's tasks, equipment and workers
   absent: List<Text>,    // who is away today, with commas between the names
   effort: Effort = 1,    // search N times as long for a faster plan
+  from: cli.File?,       // start from this plan, change little, and list what changes
   save: cli.File?,       // also write the plan to this file
 }
 
 Options is cli.Cli {
-  file as "FILE", absent as "-a --absent NAMES", save as "--save FILE"
+  file as "FILE", absent as "-a --absent NAMES", from as "--from FILE", save as "--save FILE"
 }
 
 type Effort = Int where 1 <= it <= 1_000_000
@@ -29,18 +33,18 @@ type Effort = Int where 1 <= it <= 1_000_000
 // The text is the message for the user.
 type Failure = no_plan(Text) | bad_input(Text) | output_lost(Text) | reader_gone
 
-fn load(file: cli.FileOrDash) -> Line {
-  bytes = io.reader_or_stdin(file.path()).read_all() catch e { fail Failure.bad_input("{e}") }
-  text =
-    bytes.utf8() else fail Failure.bad_input("{file.text()}: the file has to be saved as UTF-8")
-  line_file.read_line(text) catch mistake {
+// Reads standard input if there's no path.
+fn load<T: Owned>(name: Str, path: Path?, parse: fn(Str) -> T fails Mistake) -> T {
+  bytes = io.reader_or_stdin(path).read_all() catch e { fail Failure.bad_input("{e}") }
+  text = bytes.utf8() else fail Failure.bad_input("{name}: the file has to be saved as UTF-8")
+  parse(text) catch mistake {
     place = mistake.line_number.map(number => ":{number}") else ""
-    fail Failure.bad_input("{file.text()}{place}: {mistake.message}")
+    fail Failure.bad_input("{name}{place}: {mistake.message}")
   }
 }
 
 fn todays_line(options: Options) -> Line {
-  var line = load(options.file)
+  var line = load(options.file.text(), options.file.path(), text => line_file.read_line(text))
   attendance.mark_absent(edit line.workers, options.absent) catch e {
     fail Failure.bad_input(match e {
       :unknown(name) => "--absent: there's no worker called \"{name}\""
@@ -49,6 +53,11 @@ fn todays_line(options: Options) -> Line {
   }
 
   line
+}
+
+fn usual_plan(options: Options, line: Line) -> OldPlan? {
+  file = try options.from
+  load(file.text(), file.path(), text => plan_file.read_plan(text, line))
 }
 
 // Fails if that can't be told. Only a plain file is read, since a pipe or a device may never end.
@@ -82,8 +91,20 @@ fn save(file: cli.File, plan: Plan) {
   }
 }
 
-fn print_plan(line: Line, options: Options) {
-  balanced = balance.balance(line, options.effort * balance.usual_effort) catch e {
+// Returns the plan and its cards.
+fn make_plan(line: Line, usual: OldPlan?, options: Options) -> (Plan, Text) {
+  effort = options.effort * balance.usual_effort
+  if usual is some(start) {
+    revised = revise.revise(line, start, effort)
+    return (revised.balanced.plan, report.revision(revised))
+  }
+
+  balanced = balance.balance(line, effort)
+  (balanced.plan, report.report(balanced))
+}
+
+fn print_plan(line: Line, usual: OldPlan?, options: Options) {
+  (today, cards) = make_plan(line, usual, options) catch e {
     fail Failure.no_plan(match e {
       problem.Obstacle(obstacle) => report.obstacle(line, obstacle)
       balance.NoPlan(reason) => report.no_plan(reason)
@@ -92,7 +113,7 @@ fn print_plan(line: Line, options: Options) {
 
   // Other ways to print would end the program at a closed pipe, before it has given its warnings.
   var is_reader_gone = false
-  io.write_stdout(report.report(balanced)) catch e {
+  io.write_stdout(cards) catch e {
     if e.reason is not :closed {
       unsaved = if options.save is none { "" } else { ", so the plan wasn't saved" }
       fail Failure.output_lost("the output is incomplete{unsaved}: {e.text()}")
@@ -101,7 +122,7 @@ fn print_plan(line: Line, options: Options) {
     is_reader_gone = true
   }
 
-  if options.save is some(file) { save(file, balanced.plan) }
+  if options.save is some(file) { save(file, today) }
   if is_reader_gone { fail Failure.reader_gone }
 }
 
@@ -124,18 +145,19 @@ fn complain(failure: Failure) -> u8 {
 
 fn main() -> u8 {
   // However the planning ends, that line's warnings follow it, and they come at no other time.
-  claim after print_plan(planned, _) returned _ { warn(planned) called }
-  claim after print_plan(planned, _) failed { warn(planned) called }
+  claim after print_plan(planned, _, _) returned _ { warn(planned) called }
+  claim after print_plan(planned, _, _) failed { warn(planned) called }
   claim before warn(warned) { print_plan(line: warned) called }
 
   options = cli.read<Options>("balance") catch e { return cli.report(e) }
   line = todays_line(options) catch failure { return complain(failure) }
+  usual = usual_plan(options, line) catch failure { return complain(failure) }
   if options.save is some(file) {
     refuse_wrong_target(file) catch failure { return complain(failure) }
   }
 
   var exit_code: u8 = 0
-  print_plan(line, options) catch failure { exit_code = complain(failure) }
+  print_plan(line, usual, options) catch failure { exit_code = complain(failure) }
 
   // These come last, so that the cards don't push them off the screen.
   warn(line)

@@ -398,3 +398,27 @@ test "a kill, a power cut or a failing disk leaves the old plan or the new one" 
     scenarios.check_all_or_nothing("torch.txt -a lan --save plan.txt")
   })
 }
+
+test "starts from a saved plan, and can save over it" with scenarios {
+  with_tool(() => {
+    write_file("plan.txt", torch_plan.replace(" T3", ""))
+    expect run_command("torch.txt --from plan.txt --save plan.txt").stdout
+      .contains("exists.\n\nChanges: 1\n  T3: new -> bench 3\n\nStation ")
+    expect read_file("plan.txt") == torch_plan
+  })
+}
+
+test "a bad old plan is refused, with no cards, no warning and nothing saved" with scenarios {
+  with_tool(() => {
+    write_file("plan.txt", "[plan]\n1 | An | T1\n2 | Lan | T2\n")
+    write_file("latin.txt", [0xe0, 0x0a])
+    text = joints("An | soldr\nBình | solder")
+    expect run_command("- --from plan.txt --save new.txt", input: text)
+      == refusal(2, "plan.txt:3: there's no worker called \"Lan\"")
+    expect read_file("new.txt") is none
+    expect run_command("torch.txt --from x") == refusal(2, "\"x\": no such file or folder")
+    expect run_command("torch.txt --from torch.txt") == refusal(2, "torch.txt:1: expected [plan]")
+    expect run_command("torch.txt --from latin.txt")
+      == refusal(2, "latin.txt: the file has to be saved as UTF-8")
+  })
+}

@@ -3,26 +3,39 @@
 import unicode
 import ./attendance
 import ./balance { Balanced, NoPlan }
+import ./changes { Changes }
+import ./floor { Bench }
 import ./line { Line, Task, Worker }
 import ./pace { Step }
 import ./plan { Plan }
 import ./problem { Obstacle }
+import ./revise { Revised }
 
 type Seconds = Decimal(2)
 type Units = Decimal(1)
 
 fn seconds(time: Int) -> Text { Seconds.units(time).text() }
 
-pub fn report(balanced: Balanced) -> Text {
-  plan = balanced.plan
+pub fn report(balanced: Balanced) -> Text { pages(balanced.plan, verdict(balanced), none) }
 
+pub fn revision(revised: Revised) -> Text {
+  pages(revised.balanced.plan, verdict(revised.balanced), revised.changes)
+}
+
+fn verdict(balanced: Balanced) -> Text {
+  if balanced.pace_bound == balanced.plan.pace {
+    "No faster plan exists.\n"
+  } else {
+    "This is the fastest plan found. None can be faster than {seconds(balanced.pace_bound)} s.\n"
+  }
+}
+
+fn pages(plan: Plan, on_speed: Str, changes: Changes?) -> Text {
   // The cards are numbered in the order that the product first reaches them.
   stations = Set.of(plan.layout.route.map(step => step.station)).keys()
-  var parts: List<Text> = [
-    heading(plan.line),
-    summary(balanced, stations),
-    overview(plan, stations),
-  ]
+  var parts: List<Text> = [heading(plan.line), summary(plan, on_speed, stations)]
+  if changes is some(found) { parts.push(change_list(plan.line, found)) }
+  parts.push(overview(plan, stations))
   for at, station in stations { parts.push(card(plan, station, at + 1)) }
   parts.join("\n")
 }
@@ -39,8 +52,7 @@ fn heading(line: Line) -> Text {
   text
 }
 
-fn summary(balanced: Balanced, stations: [Size]) -> Text {
-  plan = balanced.plan
+fn summary(plan: Plan, on_speed: Str, stations: [Size]) -> Text {
   var slowest = List<Text>()
   for at, station in stations {
     if plan.timings[station].pace == plan.pace { slowest.push("{at + 1}") }
@@ -49,13 +61,7 @@ fn summary(balanced: Balanced, stations: [Size]) -> Text {
   noun = if slowest.size == 1 { "station" } else { "stations" }
   var text = "Output: {Units.units(pace.tenths_per_hour(plan.pace))} units an hour\n"
   text.add("Pace: a unit every {seconds(plan.pace)} s, set by {noun} {slowest.join(", ")}\n")
-  if balanced.pace_bound == plan.pace {
-    text.add("No faster plan exists.\n")
-  } else {
-    text.add(
-      "This is the fastest plan found. None can be faster than {seconds(balanced.pace_bound)} s.\n"
-    )
-  }
+  text.add(on_speed)
 
   var spare = List<Worker>()
   for at, worker in plan.line.workers {
@@ -64,6 +70,28 @@ fn summary(balanced: Balanced, stations: [Size]) -> Text {
 
   if not spare.is_empty() { text.add("Free for other work: {names(spare)}\n") }
   text
+}
+
+fn change_list(line: Line, changes: Changes) -> Text {
+  var text = "Changes: {changes.count()}\n"
+  for change in changes.workers {
+    text.add("  {line.workers[change.worker].name}: {post(change.from)} -> {post(change.to)}\n")
+  }
+
+  for change in changes.tasks {
+    from = change.from.map(bench => "bench {bench}") else "new"
+    text.add("  {line.tasks[change.task].id}: {from} -> bench {change.to}\n")
+  }
+
+  text
+}
+
+fn post(benches: [Bench]) -> Text {
+  match benches {
+    [] => "free"
+    [only] => "bench {only}"
+    else => "benches {benches.map(bench => "{bench}").join(", ")}"
+  }
 }
 
 fn overview(plan: Plan, stations: [Size]) -> Text {

@@ -88,7 +88,7 @@ fn folded(layout: Layout, u: Floor) -> Layout {
 }
 
 // No station can take longer than all the work and the longest walk.
-fn slowest_pace(line: Line) -> Int {
+pub fn slowest_pace(line: Line) -> Int {
   line.tasks.sum(task => task.time)
     + 2 * line.floor.bench_count * line.floor.walk
     + 2 * line.floor.cross

@@ -2,6 +2,7 @@
 import ./floor { Bench }
 import ./line { Line }
 import ./pace { Step }
+import ./plan { Plan }
 
 // A task's bench, and how many tasks came before it there.
 pub data Place { bench: Bench, turn: Size }
@@ -11,7 +12,28 @@ pub data OldPlan {
   benches: List<List<Bench>>,  // of each of the line's workers, rising
 }
 
+pub fn OldPlan.of(made: Plan) -> OldPlan {
+  var places = List<Place?>.filled(made.line.tasks.size, none)
+  var benches = List.filled(made.line.workers.size, List<Bench>())
+  for steps in made.layout.route.chunks_by(step => step.bench) {
+    for turn, step in steps { places[step.task] = Place { bench: step.bench, turn } }
+    for worker in made.layout.crews[steps[0].station] { benches[worker].push(steps[0].bench) }
+  }
+
+  OldPlan { places, benches }
+}
+
 pub fn OldPlan.bench_of(self, task: Size) -> Bench? { @places[task]?.bench }
+
+// Returns a bench for each task. One that was left out goes with its last prerequisite.
+pub fn OldPlan.every_bench(self, line: Line) -> List<Bench> {
+  var benches = List<Bench>()
+  for at, task in line.tasks {
+    benches.push(@bench_of(at) else task.after.map(earlier => benches[earlier]).max() else 1)
+  }
+
+  benches
+}
 
 // Puts a step for each task in the order that the product meets them. Tasks that stay at a bench
 // keep their old order, and newcomers follow, unless a prerequisite has to be brought forward.

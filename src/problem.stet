@@ -86,6 +86,11 @@ pub fn Problem.blocked_by(self, task: Size, arm: Arm) -> [Size] {
   if arm is :outward { @facts[task].followers } else { @line.tasks[task].after }
 }
 
+// The worker has to be present.
+pub fn Problem.is_qualified(self, worker: Size, task: Size) -> Bool {
+  @staffing.is_in(@facts[task].pool, worker)
+}
+
 fn Stretch.covers(self, other: Stretch) -> Bool { @first <= other.first and other.last <= @last }
 
 fn positions_where<T>(items: [T], is_wanted: fn(T) -> Bool) -> List<Size> {

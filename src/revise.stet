@@ -1,16 +1,34 @@
-// Makes today's plan from an old one.
-import ./balance { Balanced }
+// Makes today's plan from an old one, with as few changes as it can.
+import ./balance { Balanced, NoPlan }
+import ./best { Best }
 import ./changes { Changes }
 import ./line { Line }
 import ./old_plan { OldPlan }
 import ./plan { Layout }
+import ./problem { Problem }
+import ./sketch { Sketch }
 
 pub data Revised { balanced: Balanced, changes: Changes }
 
 // Fails with an Obstacle or a NoPlan.
 pub fn revise(line: Line, usual: OldPlan, effort: Int) -> Revised {
-  fresh = balance.balance(line, effort)
-  layout = Layout { ..fresh.plan.layout, route: usual.in_order(line, fresh.plan.layout.route) }
-  today = balance.checked(line, layout, fresh.plan.pace)
-  Revised { balanced: Balanced { ..fresh, plan: today }, changes: changes.between(usual, today) }
+  // If the search gives up, the old plan may still lead to one, and then any pace will do.
+  fresh: Balanced? = balance.balance(line, effort) catch NoPlan(:not_found) { none }
+  facts = Problem(line)
+  pace_limit = fresh?.plan.pace else balance.slowest_pace(line)
+
+  var starts: List<OldPlan> = [usual]
+  if fresh is some(balanced) { starts.push(OldPlan.of(balanced.plan)) }
+  var fewest = Best(pace_limit)
+  for start in starts { fewest.offer(Sketch(facts, usual, start)) }
+
+  found = fewest.found else fail NoPlan.not_found
+  layout = Layout { ..found.layout, route: usual.in_order(line, found.layout.route) }
+  today = balance.checked(line, layout, pace_limit)
+  pace_bound = fresh?.pace_bound else facts.pace_bound
+  if today.pace < pace_bound {
+    panic("an old plan led to a pace that the search had ruled out")
+  }
+
+  Revised { balanced: Balanced { plan: today, pace_bound }, changes: changes.between(usual, today) }
 }

@@ -39,6 +39,8 @@ pub fn Staffing.pool_of(edit self, take workers: BitSet) -> Pool {
   pool
 }
 
+pub fn Staffing.is_in(self, pool: Pool, worker: Size) -> Bool { @pools[pool].has(worker) }
+
 // Returns the pool of those who are in both.
 pub fn Staffing.overlap(edit self, a: Pool, b: Pool) -> Pool {
   if a == b { return a }

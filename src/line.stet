@@ -45,6 +45,11 @@ pub fn Worker.is_qualified_for(self, task: Task) -> Bool {
   task.skills.all(skill => @skills.has(skill))
 }
 
+// Returns the positions of the workers who are present.
+pub fn Line.present(self) -> List<Size> {
+  List.filled_by(@workers.size, at => Size(at)).filter(at => @workers[at].is_present)
+}
+
 // Returns each skill that no task needs, with the names of those who have it, present or not. Both
 // are in the order that the workers give them.
 pub fn Line.unneeded_skills(self) -> Map<Text, List<Text>> {

@@ -5,7 +5,9 @@ import unicode
 import server/scenarios { CommandResult, read_file, run_command, start_command, write_file }
 import ./cards
 import ./drawn
+import ./line { Worker }
 import ./model
+import ./revisions
 
 const torch = """
   [line]
@@ -249,16 +251,20 @@ fn skills_warning(line: Line, file: Str) -> Text {
   if parts.is_empty() { "" } else { "balance: warning: no task needs {parts.join(", ")}\n" }
 }
 
-// Runs the whole command on a drawn line's file, and sets what it prints beside the line itself.
-fn expect_true_answer(seed: Int) {
-  line = drawn.random_line(seed)
-  var arguments: List<Text> = ["-"]
+fn absences(line: Line) -> List<Text> {
+  var arguments = List<Text>()
   for worker in line.workers {
     if not worker.is_present { arguments.extend(["--absent", unicode.upper(worker.name)]) }
   }
 
+  arguments
+}
+
+// Runs the whole command on a drawn line's file, and sets what it prints beside the line itself.
+fn expect_true_answer(seed: Int) {
+  line = drawn.random_line(seed)
   file = drawn.file_of(line, seed)
-  result = run_command(shlex.join(arguments), input: file)
+  result = run_command("- {shlex.join(absences(line))}", input: file)
   warning = skills_warning(line, file)
   if model.fastest_pace(line) is some(fastest) {
     expect result.exit_code == 0 and result.stderr == warning
@@ -421,4 +427,53 @@ test "a bad old plan is refused, with no cards, no warning and nothing saved" wi
     expect run_command("torch.txt --from latin.txt")
       == refusal(2, "latin.txt: the file has to be saved as UTF-8")
   })
+}
+
+// The old plan is drawn at random, or else it's the full staff's with a few things moved.
+fn drawn_old_plan(line: Line, seed: Int) -> OldPlan {
+  var rng = random.stream(seed, 4)
+  if rng.chance(0.3) { return drawn.random_plan(line, seed) }
+
+  full_staff = Line {
+    ..line,
+    workers: line.workers.map(worker => Worker { ..worker, is_present: true }),
+  }
+
+  found = balance.balance(full_staff, 100_000) catch _ { return drawn.random_plan(line, seed) }
+  var usual = OldPlan.of(found.plan)
+  drawn.stir(edit usual, line, rng.below(4), edit rng)
+  usual
+}
+
+fn expect_fewest_changes(seed: Int) {
+  line = drawn.random_line(seed)
+  usual = drawn_old_plan(line, seed)
+  file = drawn.file_of(line, seed)
+  write_file("line.txt", file)
+  write_file("usual.txt", drawn.file_of_plan(usual, line, seed))
+  command = "line.txt {shlex.join(absences(line))}"
+  result = run_command("{command} --from usual.txt --save usual.txt")
+  fastest = model.fastest_pace(line) else {
+    expect result == run_command(command)
+    return
+  }
+
+  expect result.exit_code == 0 and result.stderr == skills_warning(line, file)
+  revision = revisions.audit(line, file, usual, result.stdout)
+  expect (revision.changes, revision.printout.pace) == model.fewest_changes(line, usual, fastest)
+
+  // What was saved gives the same cards tomorrow.
+  again = run_command("{command} --from usual.txt").stdout
+  expect again.contains("\n\nChanges: 0\n\n")
+  expect again.cut_text("\n\nStation ").1 == result.stdout.cut_text("\n\nStation ").1
+}
+
+test "a small line gets the fewest changes, and an exact list of them" (seed: u32) with scenarios {
+  set_time_limit(120s)
+  with_tool(() => expect_fewest_changes(seed))
+}
+
+test "…and so do a fixed five hundred" with scenarios {
+  set_time_limit(120s)
+  with_tool(() => for seed in 0..500 { expect_fewest_changes(seed) })
 }

@@ -2,6 +2,7 @@
 // tries every bench for every task, every grouping of benches, and every place for every worker.
 // It calls none of the program's code.
 import ./line { Line }
+import ./old_plan { OldPlan }
 
 // Returns the pace of the fastest plan, or none if there's no plan.
 pub fn fastest_pace(line: Line) -> Int? {
@@ -10,10 +11,26 @@ pub fn fastest_pace(line: Line) -> Int? {
   model.best
 }
 
-type Model { line: Line, best: Int? = none }
+// Of the plans at this pace or faster, returns the fewest changes, and the best pace with so few.
+pub fn fewest_changes(line: Line, usual: OldPlan, slowest: Int) -> (Int, Int)? {
+  var model = Model { line, goal: Goal { usual, slowest } }
+  model.choose_benches([])
+  model.fewest
+}
+
+data Goal { usual: OldPlan, slowest: Int }
+
+type Model {
+  line: Line,
+  goal: Goal? = none,
+  benches: List<Int> = [],      // of each task, in the plan that's being tried
+  posts: List<List<Int>> = [],  // the benches of each worker who has been placed
+  best: Int? = none,
+  fewest: (Int, Int)? = none,
+}
 
 // One station: its tasks, its time for a unit, and the pace of its slowest machine.
-pub data Job { tasks: List<Size>, time: Int, machine_pace: Int }
+pub data Job { benches: List<Int>, tasks: List<Size>, time: Int, machine_pace: Int }
 
 fn Model.choose_benches(edit self, benches: List<Int>) {
   if benches.size == @line.tasks.size {
@@ -47,7 +64,9 @@ fn Model.choose_stations(edit self, benches: [Int], used: [Int], owners: List<In
     )
   })
 
-  if @best is some(best) and jobs.any(job => job.time >= best * @line.max_crew) { return }
+  slowest = @goal?.slowest else @best.map(best => best - 1)
+  if slowest is some(pace) and jobs.any(job => job.time > pace * @line.max_crew) { return }
+  @benches = benches
   var crews = List.filled(jobs.size, 0)
   @choose_workers(jobs, 0, edit crews)
 }
@@ -59,16 +78,20 @@ fn Model.choose_workers(edit self, jobs: [Job], next: Size, edit crews: List<Int
     return
   }
 
+  @posts.push([])
   @choose_workers(jobs, next + 1, edit crews)
   worker = @line.workers[next]
   for station, job in jobs {
     can_do = job.tasks.all(task => @line.tasks[task].skills.all(skill => worker.skills.has(skill)))
     if worker.is_present and can_do and crews[station] < @line.max_crew {
       crews[station] += 1
+      @posts[next] = job.benches
       @choose_workers(jobs, next + 1, edit crews)
       crews[station] -= 1
     }
   }
+
+  @posts.truncate(next)
 }
 
 fn Model.judge(edit self, jobs: [Job], crews: [Int]) {
@@ -82,6 +105,25 @@ fn Model.judge(edit self, jobs: [Job], crews: [Int]) {
   }
 
   @best = min(pace, @best else pace)
+  if @goal is some(goal) and pace <= goal.slowest {
+    score = (@changes_from(goal.usual), pace)
+    if @fewest is not some(fewest) or score < fewest { @fewest = score }
+  }
+}
+
+fn Model.changes_from(self, usual: OldPlan) -> Int {
+  var changes = 0
+  for at, worker in @line.workers {
+    if worker.is_present and usual.benches[at].map(bench => Int(bench)) != @posts[at] {
+      changes += 1
+    }
+  }
+
+  for task, bench in @benches {
+    if usual.places[task] is not some(place) or place.bench != bench { changes += 1 }
+  }
+
+  changes
 }
 
 fn machines(line: Line, kind: Size, bench: Int) -> Int {
@@ -119,7 +161,7 @@ pub fn paths_meet(line: Line, used: [Int], owners: [Int]) -> Bool {
 
 // The worker goes from bench to bench as the product does, and then back to the first.
 pub fn job_of(line: Line, benches: [Int], own: [Int]) -> Job {
-  var job = Job { tasks: [], time: 0, machine_pace: 0 }
+  var job = Job { benches: own, tasks: [], time: 0, machine_pace: 0 }
   for at, bench in own {
     from = spot(line, bench)
     to = spot(line, own[(at + 1) % own.size])

@@ -2,6 +2,7 @@
 import ./balance { Balanced, NoPlan }
 import ./best { Best }
 import ./changes { Changes }
+import ./exhaustive
 import ./line { Line }
 import ./old_plan { OldPlan }
 import ./plan { Layout }
@@ -21,6 +22,7 @@ pub fn revise(line: Line, usual: OldPlan, effort: Int) -> Revised {
   if fresh is some(balanced) { starts.push(OldPlan.of(balanced.plan)) }
   var fewest = Best(pace_limit)
   for start in starts { fewest.offer(Sketch(facts, usual, start)) }
+  if exhaustive.is_small(line) { exhaustive.search(Sketch(facts, usual, usual), edit fewest) }
 
   found = fewest.found else fail NoPlan.not_found
   layout = Layout { ..found.layout, route: usual.in_order(line, found.layout.route) }

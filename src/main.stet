@@ -1,10 +1,11 @@
-// balance FILE [--absent NAMES] [--effort N] [--from FILE] [--save FILE]
+// balance FILE [--absent NAMES] [--effort N] [--from FILE [--enough N]] [--save FILE]
 //
 // Reads a line from its file, divides the work, and prints the station cards.
 import cli
 import io
 import ./attendance
 import ./balance
+import ./enough { Enough }
 import ./line { Line }
 import ./line_file
 import ./old_plan { OldPlan }
@@ -21,11 +22,16 @@ data Options {
   absent: List<Text>,    // who is away today, with commas between the names
   effort: Effort = 1,    // search N times as long for a faster plan
   from: cli.File?,       // start from this plan, change little, and list what changes
+  enough: Enough?,       // with --from, N units an hour will do if that takes fewer changes
   save: cli.File?,       // also write the plan to this file
-}
+} where enough is none or from is not none, "--enough needs --from"
 
 Options is cli.Cli {
-  file as "FILE", absent as "-a --absent NAMES", from as "--from FILE", save as "--save FILE"
+  file as "FILE",
+  absent as "-a --absent NAMES",
+  from as "--from FILE",
+  enough as "--enough N",
+  save as "--save FILE"
 }
 
 type Effort = Int where 1 <= it <= 1_000_000
@@ -95,7 +101,7 @@ fn save(file: cli.File, plan: Plan) {
 fn make_plan(line: Line, usual: OldPlan?, options: Options) -> (Plan, Text) {
   effort = options.effort * balance.usual_effort
   if usual is some(start) {
-    revised = revise.revise(line, start, effort)
+    revised = revise.revise(line, start, effort, options.enough)
     return (revised.balanced.plan, report.revision(revised))
   }
 

@@ -445,6 +445,8 @@ fn drawn_old_plan(line: Line, seed: Int) -> OldPlan {
   usual
 }
 
+fn in_units(tenths: Int) -> Text { "{tenths / 10}.{tenths % 10}" }
+
 fn expect_fewest_changes(seed: Int) {
   line = drawn.random_line(seed)
   usual = drawn_old_plan(line, seed)
@@ -452,18 +454,41 @@ fn expect_fewest_changes(seed: Int) {
   write_file("line.txt", file)
   write_file("usual.txt", drawn.file_of_plan(usual, line, seed))
   command = "line.txt {shlex.join(absences(line))}"
-  result = run_command("{command} --from usual.txt --save usual.txt")
   fastest = model.fastest_pace(line) else {
-    expect result == run_command(command)
+    expect run_command("{command} --from usual.txt") == run_command(command)
     return
   }
 
+  // The output that's asked for is just that of some pace, or a tenth above it.
+  var rng = random.stream(seed, 5), from = "--from usual.txt", slowest = fastest
+  asked = 3_600_000 / rng.between(fastest.ceil_div(2), 3 * fastest) + rng.below(2)
+  will_do = rng.chance(0.5)
+  if will_do {
+    from.add(" --enough {in_units(asked)}")
+    while 3_600_000 / (slowest + 1) >= asked { slowest += 1 }
+  }
+
+  result = run_command("{command} {from} --save usual.txt")
   expect result.exit_code == 0 and result.stderr == skills_warning(line, file)
   revision = revisions.audit(line, file, usual, result.stdout)
-  expect (revision.changes, revision.printout.pace) == model.fewest_changes(line, usual, fastest)
+  pace = revision.printout.pace
+  expect (revision.changes, pace) == model.fewest_changes(line, usual, slowest)
+
+  var on_speed: List<Text> = ["No faster plan exists."]
+  if pace > fastest {
+    on_speed = [
+      "With more changes, the line can make {in_units(3_600_000 / fastest)} units an hour.",
+    ]
+  }
+
+  if will_do and 3_600_000 / pace < asked {
+    on_speed.push("That's short of the {in_units(asked)} asked for.")
+  }
+
+  expect revision.on_speed == on_speed
 
   // What was saved gives the same cards tomorrow.
-  again = run_command("{command} --from usual.txt").stdout
+  again = run_command("{command} {from}").stdout
   expect again.contains("\n\nChanges: 0\n\n")
   expect again.cut_text("\n\nStation ").1 == result.stdout.cut_text("\n\nStation ").1
 }
@@ -476,4 +501,18 @@ test "a small line gets the fewest changes, and an exact list of them" (seed: u3
 test "…and so do a fixed five hundred" with scenarios {
   set_time_limit(120s)
   with_tool(() => for seed in 0..500 { expect_fewest_changes(seed) })
+}
+
+test "--enough needs --from, and a number above 0 with at most one decimal" with scenarios {
+  with_tool(() => {
+    write_file("plan.txt", torch_plan)
+    alone = run_command("torch.txt --enough 100")
+    expect alone.exit_code == 2
+      and alone.stdout == ""
+      and alone.stderr.contains("--enough needs --from")
+    wrong = run_command("torch.txt --from plan.txt --enough " + each("0", "-5", "1.25", "many"))
+    expect wrong.exit_code == 2
+      and wrong.stdout == ""
+      and wrong.stderr.contains("at most one decimal")
+  })
 }

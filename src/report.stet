@@ -16,10 +16,19 @@ type Units = Decimal(1)
 
 fn seconds(time: Int) -> Text { Seconds.units(time).text() }
 
+fn output(line_pace: Int) -> Text { Units.units(pace.tenths_per_hour(line_pace)).text() }
+
 pub fn report(balanced: Balanced) -> Text { pages(balanced.plan, verdict(balanced), none) }
 
 pub fn revision(revised: Revised) -> Text {
-  pages(revised.balanced.plan, verdict(revised.balanced), revised.changes)
+  var on_speed = if revised.faster_pace is some(faster) {
+    "With more changes, the line can make {output(faster)} units an hour.\n"
+  } else {
+    verdict(revised.balanced)
+  }
+
+  if revised.short_of is some(asked) { on_speed.add("That's short of the {asked} asked for.\n") }
+  pages(revised.balanced.plan, on_speed, revised.changes)
 }
 
 fn verdict(balanced: Balanced) -> Text {
@@ -59,7 +68,7 @@ fn summary(plan: Plan, on_speed: Str, stations: [Size]) -> Text {
   }
 
   noun = if slowest.size == 1 { "station" } else { "stations" }
-  var text = "Output: {Units.units(pace.tenths_per_hour(plan.pace))} units an hour\n"
+  var text = "Output: {output(plan.pace)} units an hour\n"
   text.add("Pace: a unit every {seconds(plan.pace)} s, set by {noun} {slowest.join(", ")}\n")
   text.add(on_speed)
 

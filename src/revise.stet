@@ -2,6 +2,7 @@
 import ./balance { Balanced, NoPlan }
 import ./best { Best }
 import ./changes { Changes }
+import ./enough { Enough }
 import ./exhaustive
 import ./line { Line }
 import ./old_plan { OldPlan }
@@ -9,14 +10,20 @@ import ./plan { Layout }
 import ./problem { Problem }
 import ./sketch { Sketch }
 
-pub data Revised { balanced: Balanced, changes: Changes }
+pub data Revised {
+  balanced: Balanced,
+  changes: Changes,
+  faster_pace: Int? = none,  // of the plan that was found afresh, if that's faster
+  short_of: Enough? = none,  // the output that was asked for, if it isn't reached
+}
 
 // Fails with an Obstacle or a NoPlan.
-pub fn revise(line: Line, usual: OldPlan, effort: Int) -> Revised {
+pub fn revise(line: Line, usual: OldPlan, effort: Int, enough: Enough? = none) -> Revised {
   // If the search gives up, the old plan may still lead to one, and then any pace will do.
   fresh: Balanced? = balance.balance(line, effort) catch NoPlan(:not_found) { none }
   facts = Problem(line)
-  pace_limit = fresh?.plan.pace else balance.slowest_pace(line)
+  fresh_pace = fresh?.plan.pace else balance.slowest_pace(line)
+  pace_limit = max(fresh_pace, enough.map(output => output.slowest_pace()) else 0)
 
   var starts: List<OldPlan> = [usual]
   if fresh is some(balanced) { starts.push(OldPlan.of(balanced.plan)) }
@@ -32,5 +39,14 @@ pub fn revise(line: Line, usual: OldPlan, effort: Int) -> Revised {
     panic("an old plan led to a pace that the search had ruled out")
   }
 
-  Revised { balanced: Balanced { plan: today, pace_bound }, changes: changes.between(usual, today) }
+  Revised {
+    balanced: Balanced { plan: today, pace_bound },
+    changes: changes.between(usual, today),
+    faster_pace: if fresh_pace < today.pace { fresh_pace } else { none },
+    short_of: if enough is some(output) and not output.is_met_at(today.pace) {
+      output
+    } else {
+      none
+    },
+  }
 }

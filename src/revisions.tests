@@ -5,12 +5,21 @@ import ./cards { Printout }
 import ./line { Line }
 import ./old_plan { OldPlan }
 
-pub data Revision { printout: Printout, changes: Int }
+pub data Revision {
+  printout: Printout,
+  changes: Int,
+  on_speed: List<Text>,  // the summary's rows from the one about faster plans, but for who is free
+}
 
 // `file` is the line's, which gives the order of the list.
 pub fn audit(line: Line, file: Str, usual: OldPlan, printed: Str) -> Revision {
   var paragraphs: List<Text> = printed.split_text("\n\n").map(paragraph => paragraph)
   listed = paragraphs.remove(2)
+  summary: List<Text> = paragraphs[1].lines().map(row => row)
+  on_speed = summary[2..].filter(row => not row.starts_with("Free for other work: "))
+
+  // The rest has to be as it is without --from.
+  paragraphs[1] = paragraphs[1].replace(on_speed.join("\n"), "No faster plan exists.")
   printout = cards.audit(line, paragraphs.join("\n\n"))
 
   ids = unicode.nfc(file).lines().map(row => row.cut('|').0.trim())
@@ -22,7 +31,7 @@ pub fn audit(line: Line, file: Str, usual: OldPlan, printed: Str) -> Revision {
 
   expect listed == "Changes: {rows.size}{rows.join("")}"
   for card in printout.cards { expect_old_order(line, usual, card) }
-  Revision { printout, changes: rows.size }
+  Revision { printout, changes: rows.size, on_speed }
 }
 
 fn worker_rows(line: Line, usual: OldPlan, printout: Printout) -> List<(Text, Text)> {

@@ -49,5 +49,5 @@ fn of_tasks(usual: OldPlan, today: Plan) -> List<TaskChange> {
     }
   }
 
-  changes.sorted_by(change => today.line.tasks[change.task].line_number)
+  changes.sorted_by(change => (today.line.tasks[change.task].line_number, change.task))
 }

@@ -440,7 +440,7 @@ fn drawn_old_plan(line: Line, seed: Int) -> OldPlan {
   }
 
   found = balance.balance(full_staff, 100_000) catch _ { return drawn.random_plan(line, seed) }
-  var usual = OldPlan.of(found.plan)
+  var usual = OldPlan.of(line, found.plan.layout)
   drawn.stir(edit usual, line, rng.below(4), edit rng)
   usual
 }

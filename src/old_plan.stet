@@ -2,7 +2,7 @@
 import ./floor { Bench }
 import ./line { Line }
 import ./pace { Step }
-import ./plan { Plan }
+import ./plan { Layout }
 
 // A task's bench, and how many tasks came before it there.
 pub data Place { bench: Bench, turn: Size }
@@ -12,12 +12,12 @@ pub data OldPlan {
   benches: List<List<Bench>>,  // of each of the line's workers, rising
 }
 
-pub fn OldPlan.of(made: Plan) -> OldPlan {
-  var places = List<Place?>.filled(made.line.tasks.size, none)
-  var benches = List.filled(made.line.workers.size, List<Bench>())
-  for steps in made.layout.route.chunks_by(step => step.bench) {
+pub fn OldPlan.of(line: Line, layout: Layout) -> OldPlan {
+  var places = List<Place?>.filled(line.tasks.size, none)
+  var benches = List.filled(line.workers.size, List<Bench>())
+  for steps in layout.route.sorted_by(step => step.bench).chunks_by(step => step.bench) {
     for turn, step in steps { places[step.task] = Place { bench: step.bench, turn } }
-    for worker in made.layout.crews[steps[0].station] { benches[worker].push(steps[0].bench) }
+    for worker in layout.crews[steps[0].station] { benches[worker].push(steps[0].bench) }
   }
 
   OldPlan { places, benches }

@@ -1,4 +1,5 @@
 // Makes today's plan from an old one, with as few changes as it can.
+import ./anneal
 import ./balance { Balanced, NoPlan }
 import ./best { Best }
 import ./changes { Changes }
@@ -26,10 +27,14 @@ pub fn revise(line: Line, usual: OldPlan, effort: Int, enough: Enough? = none) -
   pace_limit = max(fresh_pace, enough.map(output => output.slowest_pace()) else 0)
 
   var starts: List<OldPlan> = [usual]
-  if fresh is some(balanced) { starts.push(OldPlan.of(balanced.plan)) }
+  if fresh is some(balanced) { starts.push(OldPlan.of(line, balanced.plan.layout)) }
   var fewest = Best(pace_limit)
   for start in starts { fewest.offer(Sketch(facts, usual, start)) }
-  if exhaustive.is_small(line) { exhaustive.search(Sketch(facts, usual, usual), edit fewest) }
+  if exhaustive.is_small(line) {
+    exhaustive.search(Sketch(facts, usual, usual), edit fewest)
+  } else {
+    anneal.search(facts, usual, effort, edit fewest)
+  }
 
   found = fewest.found else fail NoPlan.not_found
   layout = Layout { ..found.layout, route: usual.in_order(line, found.layout.route) }
@@ -39,9 +44,12 @@ pub fn revise(line: Line, usual: OldPlan, effort: Int, enough: Enough? = none) -
     panic("an old plan led to a pace that the search had ruled out")
   }
 
+  listed = changes.between(usual, today)
+  if listed.count() != found.score.changes { panic("the search miscounted its changes") }
+
   Revised {
     balanced: Balanced { plan: today, pace_bound },
-    changes: changes.between(usual, today),
+    changes: listed,
     faster_pace: if fresh_pace < today.pace { fresh_pace } else { none },
     short_of: if enough is some(output) and not output.is_met_at(today.pace) {
       output

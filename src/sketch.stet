@@ -5,6 +5,7 @@ import ./old_plan { OldPlan }
 import ./pace { Step }
 import ./plan { Layout }
 import ./problem { Problem }
+import ./strain { Gauge }
 
 pub type Move =
   | task(task: Size, to: Bench)
@@ -18,7 +19,9 @@ pub Score is Ordered
 
 pub data Tally {
   changes: Int = 0,
-  faults: Int = 0,  // of every rule but those on paths and on doubling up
+  faults: Int = 0,  // in skills, machines and the size of crews
+  strain: F64 = 0.0,
+  strained_stations: Int = 0,
 }
 
 // A station with no benches is only a place to keep someone who is free.
@@ -39,6 +42,9 @@ pub type Sketch {
   pub readonly posts: List<Size>,           // the station of each present worker
   pub readonly stations: List<Station>,
   pub readonly tally: Tally = Tally {},
+  pub readonly disorder: Int = 0,  // how many pairs of tasks are the wrong way around
+  pub effort: Int = 0,             // spent on it so far, in the same units as the beam's
+  gauge: Gauge,
   lacks_machine: List<Bool>,   // for each task
   working: Set<Size> = Set(),  // the stations that have benches
   stale: List<Size> = [],      // the stations that have been edited since they were counted
@@ -57,6 +63,8 @@ pub fn Sketch.new(problem: Problem, usual: OldPlan, start: OldPlan) -> Sketch {
     owners: List.filled_by(slots, bench => bench),
     posts: List.filled_by(line.workers.size, worker => slots + worker),
     stations: List.filled(slots + line.workers.size, Station {}),
+    effort: 10 * (slots + line.workers.size),
+    gauge: Gauge(line, problem.pace_bound),
     lacks_machine: List.filled(line.tasks.size, false),
   }
 
@@ -64,8 +72,8 @@ pub fn Sketch.new(problem: Problem, usual: OldPlan, start: OldPlan) -> Sketch {
     sketch.put(task, bench)
     sketch.count_task(task, 1)
 
-    // Two tasks in the wrong order are one fault, but each of them counts it.
-    sketch.tally.faults -= line.tasks[task].after.count(earlier => sketch.benches[earlier] > bench)
+    // Two tasks in the wrong order are one pair, but each of them counts it.
+    sketch.disorder -= line.tasks[task].after.count(earlier => sketch.benches[earlier] > bench)
   }
 
   for at, worker in line.workers {
@@ -105,6 +113,7 @@ pub fn Sketch.apply(edit self, move: Move) -> Move {
     :task(task, to) => {
       from = @benches[task]
       @count_task(task, -1)
+      @effort += @tasks_at[from].size / 2
       @tasks_at[from].retain(other => other != task)
       @touch(@owners[from])
       if @tasks_at[from].is_empty() { @close(from) }
@@ -133,8 +142,11 @@ fn Sketch.put(edit self, task: Size, bench: Bench) {
   if @tasks_at[bench].is_empty() { @open(bench) }
   @tasks_at[bench].push(task)
   @benches[task] = bench
-  @lacks_machine[task] = @problem.line.tasks[task].equipment is some(kind)
-    and not @problem.sites[kind].any(site => site.bench == bench)
+  if @problem.line.tasks[task].equipment is some(kind) {
+    @lacks_machine[task] = not @problem.sites[kind].any(site => site.bench == bench)
+    @effort += @problem.sites[kind].size / 4
+  }
+
   @touch(@owners[bench])
 }
 
@@ -164,11 +176,12 @@ fn Sketch.touch(edit self, station: Size) { @stale.push(station) }
 
 fn Sketch.count_task(edit self, task: Size, sign: Int) {
   if @usual.bench_of(task) != @benches[task] { @tally.changes += sign }
-  @tally.faults += sign * @disorder(task)
+  @disorder += sign * @out_of_order(task)
+  @effort += 4 + (@problem.line.tasks[task].after.size + @problem.facts[task].followers.size) / 2
 }
 
 // Counts the tasks that this one is on the wrong side of.
-pub fn Sketch.disorder(self, task: Size) -> Int {
+fn Sketch.out_of_order(self, task: Size) -> Int {
   @problem.line.tasks[task].after.count(earlier => @benches[earlier] > @benches[task])
     + @problem.facts[task].followers.count(later => @benches[later] < @benches[task])
 }
@@ -180,12 +193,15 @@ pub fn Sketch.recount(edit self) {
     @tally.add(@stations[station].tally, -1)
     @count_station(station)
     @tally.add(@stations[station].tally, 1)
+    @gauge_station(station)
   }
 }
 
 fn Tally.add(edit self, other: Tally, sign: Int) {
   @changes += sign * other.changes
   @faults += sign * other.faults
+  @strain += F64(sign) * other.strain
+  @strained_stations += sign * other.strained_stations
 }
 
 fn Sketch.count_station(edit self, at: Size) {
@@ -199,6 +215,7 @@ fn Sketch.count_station(edit self, at: Size) {
 
   for bench in station.benches {
     for task in @tasks_at[bench] {
+      @effort += 1 + people / 2
       work += line.tasks[task].time
       longest_task = max(longest_task, line.tasks[task].time)
       tally.faults += station.crew.count(worker => not @problem.is_qualified(worker, task))
@@ -212,7 +229,13 @@ fn Sketch.count_station(edit self, at: Size) {
 
   // One person can't outrun a machine, and a station with a fault may lack one to time.
   own_pace = if people > 1 and tally.faults == 0 {
-    pace.station_timing(line, @steps_at(at, 0), people).pace
+    steps = @steps_at(at, 0)
+    @effort += 20 + steps.sum(step => {
+      line.tasks[step.task].equipment.map(kind => steps.size + line.equipment[kind].benches.size)
+        else 4
+    })
+
+    pace.station_timing(line, steps, people).pace
   } else {
     (work + line.floor.round_trip(station.benches)).ceil_div(max(people, 1))
   }
@@ -222,6 +245,45 @@ fn Sketch.count_station(edit self, at: Size) {
   counted.longest_task = longest_task
   counted.tally = tally
 }
+
+fn Sketch.gauge_station(edit self, at: Size) {
+  measured = @gauge.strain(@stations[at])
+  edit own = @stations[at].tally
+  @tally.add(own, -1)
+  own.strain = measured
+  own.strained_stations = if measured > 0.0 { 1 } else { 0 }
+  @tally.add(own, 1)
+  @effort += 6
+}
+
+pub fn Sketch.aim_at(edit self, target: Int) {
+  @gauge.target = target
+  for station in @working.keys() { @gauge_station(station) }
+}
+
+// Says whether it keeps the rules at its target pace.
+pub fn Sketch.is_at_ease(self) -> Bool { @tally.strained_stations == 0 and @disorder == 0 }
+
+pub fn Sketch.press(edit self, was_at_ease: Bool) {
+  for at in @working.keys() {
+    is_strained = @stations[at].tally.strained_stations > 0
+    for bench in @stations[at].benches { @gauge.press(bench, is_strained, was_at_ease) }
+    @gauge_station(at)
+  }
+}
+
+// Returns the tasks that have moved or are out of order, and those of stations that have a change
+// or a strain.
+pub fn Sketch.unsettled(edit self) -> List<Size> {
+  @effort += 4 * @benches.size
+  List.filled_by(@benches.size, task => Size(task)).filter(task => {
+    @stations[@owners[@benches[task]]].tally != Tally {}
+      or @usual.bench_of(task) != @benches[task]
+      or (@disorder > 0 and @out_of_order(task) > 0)
+  })
+}
+
+pub fn Sketch.station_count(self) -> Size { @working.size }
 
 fn Sketch.steps_at(self, station: Size, number: Size) -> List<Step> {
   @stations[station].benches.flat_map(bench => {
@@ -247,7 +309,7 @@ fn Sketch.is_clear_of(self, first: [Bench], second: [Bench]) -> Bool {
 
 // Returns none if a rule is broken. It's for the caller to keep the paths apart.
 pub fn Sketch.score(self) -> Score? {
-  if @tally.faults > 0 { return none }
+  if @tally.faults > 0 or @disorder > 0 { return none }
 
   var slowest = 0
   for station in @working { slowest = max(slowest, @stations[station].pace) }

@@ -140,6 +140,8 @@ fn Hunt.narrow(edit self, band: Band, width: Int, edit budget: Budget) -> Band {
 
 // A layout that fails here is a bug in this program, and not a line that has no plan.
 pub fn checked(line: Line, layout: Layout, promised_pace: Int) -> Plan {
+  claim result.line == line and result.pace <= promised_pace
+
   found = plan.check(line, layout) catch rule { panic("a layout broke the rule {rule.name}") }
   if found.pace > promised_pace { panic("a layout is slower than it was meant to be") }
   found

@@ -84,6 +84,7 @@ fn refuse_wrong_target(file: cli.File) {
 // The file is looked at again, since the search may have taken minutes.
 fn save(file: cli.File, plan: Plan) {
   claim before io.save(path, _) { last may_replace(path) returned true }
+  claim never uses files except [files.read, io.save]
 
   path = file.path()
   {
@@ -154,6 +155,9 @@ fn main() -> u8 {
   claim after print_plan(planned, _, _) returned _ { warn(planned) called }
   claim after print_plan(planned, _, _) failed { warn(planned) called }
   claim before warn(warned) { print_plan(line: warned) called }
+
+  // No file is written but by `save`.
+  claim never uses files except [files.read, save]
 
   options = cli.read<Options>("balance") catch e { return cli.report(e) }
   line = todays_line(options) catch failure { return complain(failure) }

@@ -1,12 +1,13 @@
 // Makes today's plan from an old one, with as few changes as it can.
 import ./anneal
 import ./balance { Balanced, NoPlan }
-import ./best { Best }
+import ./best { Best, Found }
 import ./changes { Changes }
 import ./enough { Enough }
 import ./exhaustive
 import ./line { Line }
 import ./old_plan { OldPlan }
+import ./pace
 import ./plan { Layout }
 import ./problem { Problem }
 import ./sketch { Sketch }
@@ -20,23 +21,48 @@ pub data Revised {
 
 // Fails with an Obstacle or a NoPlan.
 pub fn revise(line: Line, usual: OldPlan, effort: Int, enough: Enough? = none) -> Revised {
-  // If the search gives up, the old plan may still lead to one, and then any pace will do.
+  // It's judged against the very plan that there would be without the old one.
+  claim before revise_against(against, _, _, _, _) {
+    if against is some(other) {
+      any balance.balance(planned, spent) returned afresh {
+        planned == line and spent == effort and afresh.plan.pace == other.plan.pace
+      }
+    } else {
+      balance.balance(line, effort) failed
+    }
+  }
+
+  // If the search gives up, the old plan may still lead to one.
   fresh: Balanced? = balance.balance(line, effort) catch NoPlan(:not_found) { none }
+  revise_against(fresh, line, usual, effort, enough)
+}
+
+// `fresh` is the plan that there would be without the old one. If there's none, any pace will do.
+fn revise_against(
+  fresh: Balanced?,
+  line: Line,
+  usual: OldPlan,
+  effort: Int,
+  enough: Enough?,
+) -> Revised {
+  // The plan was checked against this very line, and the list is of that plan.
+  claim if succeeds {
+    result.balanced.plan.line == line
+      and result.changes == changes.between(usual, result.balanced.plan)
+  }
+
+  // It never costs output, except down to what's enough.
+  claim if succeeds
+      and fresh is some(other)
+      and result.balanced.plan.pace > max(other.plan.pace, 0) {
+    enough is some(output) and pace.tenths_per_hour(result.balanced.plan.pace) >= output.tenths
+  }
+
   facts = Problem(line)
   fresh_pace = fresh?.plan.pace else balance.slowest_pace(line)
   pace_limit = max(fresh_pace, enough.map(output => output.slowest_pace()) else 0)
+  found = search(facts, usual, fresh, pace_limit, effort) else fail NoPlan.not_found
 
-  var starts: List<OldPlan> = [usual]
-  if fresh is some(balanced) { starts.push(OldPlan.of(line, balanced.plan.layout)) }
-  var fewest = Best(pace_limit)
-  for start in starts { fewest.offer(Sketch(facts, usual, start)) }
-  if exhaustive.is_small(line) {
-    exhaustive.search(Sketch(facts, usual, usual), edit fewest)
-  } else {
-    anneal.search(facts, usual, effort, edit fewest)
-  }
-
-  found = fewest.found else fail NoPlan.not_found
   layout = Layout { ..found.layout, route: usual.in_order(line, found.layout.route) }
   today = balance.checked(line, layout, pace_limit)
   pace_bound = fresh?.pace_bound else facts.pace_bound
@@ -47,14 +73,33 @@ pub fn revise(line: Line, usual: OldPlan, effort: Int, enough: Enough? = none) -
   listed = changes.between(usual, today)
   if listed.count() != found.score.changes { panic("the search miscounted its changes") }
 
+  is_short = enough is some(output) and not output.is_met_at(today.pace)
   Revised {
     balanced: Balanced { plan: today, pace_bound },
     changes: listed,
     faster_pace: if fresh_pace < today.pace { fresh_pace } else { none },
-    short_of: if enough is some(output) and not output.is_met_at(today.pace) {
-      output
-    } else {
-      none
-    },
+    short_of: if is_short { enough } else { none },
   }
+}
+
+fn search(
+  facts: Problem,
+  usual: OldPlan,
+  fresh: Balanced?,
+  pace_limit: Int,
+  effort: Int,
+) -> Found? {
+  var fewest = Best(pace_limit)
+  fewest.offer(Sketch(facts, usual, usual))
+  if fresh is some(balanced) {
+    fewest.offer(Sketch(facts, usual, OldPlan.of(facts.line, balanced.plan.layout)))
+  }
+
+  if exhaustive.is_small(facts.line) {
+    exhaustive.search(Sketch(facts, usual, usual), edit fewest)
+  } else {
+    anneal.search(facts, usual, effort, edit fewest)
+  }
+
+  fewest.found
 }

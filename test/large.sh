@@ -43,6 +43,7 @@ check_cards() {
       next
     }
 
+    /^  [a-z][0-9]+: / { next }
     /^Output:/ { output = $2 }
     /^Pace:/ { pace = hundredths($5) }
     /^STATION/ {
@@ -113,11 +114,23 @@ check_cards() {
 try_line() {
   echo "$1 tasks, $2 people, hard: $3"
   make_line "$1" "$2" "$3" > line.txt
-  timeout 120 "$PROGRAM" line.txt --absent w1,w2,w3 > cards.txt
+  timeout 120 "$PROGRAM" line.txt --absent w1,w2,w3 --save saved.txt > cards.txt
   check_cards "$2" "$3"
+}
+
+# Starts from the plan that was just saved, as if w3, who is absent, usually did what w50 does.
+try_old_plan() {
+  echo "from its plan, with w3 in place of w50"
+  sed 's/\bw50\b/w3/' saved.txt > usual.txt
+  timeout 120 "$PROGRAM" line.txt --absent w1,w2,w3 --from usual.txt > cards.txt
+  check_cards "$1" "$2"
+  grep -qx 'Changes: 1' cards.txt
+  grep -q '^  w50: free -> bench' cards.txt
 }
 
 try_line 1000 100 0
 try_line 1000 100 1
+try_old_plan 100 1
 try_line 10000 1000 0
 grep -qx 'U-shaped line, 1,000 of 1,003 workers present' cards.txt
+try_old_plan 1000 0

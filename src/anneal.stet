@@ -102,9 +102,9 @@ fn Annealer.run(edit self, length: Int, edit best: Best) {
 }
 
 fn Annealer.try_edit(edit self, task: Size, edit best: Best) {
-  before = @cost()
+  (cost, disorder) = (@cost(), @nudger.sketch.disorder)
   @nudger.nudge(task)
-  if not (@accepts(before) and @nudger.are_paths_apart()) {
+  if @nudger.sketch.disorder > disorder or not @accepts(cost) or not @nudger.are_paths_apart() {
     @nudger.undo()
     return
   }

@@ -3,6 +3,8 @@ import random
 import ./floor { Bench }
 import ./sketch { Move, Sketch }
 
+const max_dragged = 6
+
 pub type Nudger {
   pub sketch: Sketch,
   pub rng: random.Rng,
@@ -53,13 +55,16 @@ fn Nudger.apply(edit self, move: Move) {
 
 fn pick(items: [Size], edit rng: random.Rng) -> Size { items[rng.below(items.size)] }
 
-// Moves a task, and takes along any that would otherwise be on the wrong side of it.
+// Moves a task, and takes along those that would otherwise be on the wrong side of it, if they're
+// few. A move across a U could take half the line.
 fn Nudger.shift(edit self, task: Size, to: Bench) {
   @apply(:task(task, to))
   if @sketch.disorder == 0 { return }
 
-  var moved: List<Size> = [task]
-  while moved.pop() is some(next) {
+  var moved: List<Size> = [task], followed = 0
+  while followed < moved.size and moved.size <= max_dragged {
+    next = moved[followed]
+    followed += 1
     dragged = @sketch.problem.line.tasks[next].after.filter(
       earlier => @sketch.benches[earlier] > to
     ) + @sketch.problem.facts[next].followers.filter(later => @sketch.benches[later] < to)
@@ -223,7 +228,7 @@ fn Nudger.recruit(edit self, task: Size) -> Size {
   worker
 }
 
-// There are more stations than benches and workers together, so there always is one.
+// There are twice as many stations as benches and workers together, so this is quick.
 fn Nudger.unused_station(edit self) -> Size {
   loop {
     at = @rng.below(@sketch.stations.size)

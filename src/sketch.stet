@@ -62,8 +62,8 @@ pub fn Sketch.new(problem: Problem, usual: OldPlan, start: OldPlan) -> Sketch {
     tasks_at: List.filled(slots, List<Size>()),
     owners: List.filled_by(slots, bench => bench),
     posts: List.filled_by(line.workers.size, worker => slots + worker),
-    stations: List.filled(slots + line.workers.size, Station {}),
-    effort: 10 * (slots + line.workers.size),
+    stations: List.filled(2 * (slots + line.workers.size), Station {}),
+    effort: 20 * (slots + line.workers.size),
     gauge: Gauge(line, problem.pace_bound),
     lacks_machine: List.filled(line.tasks.size, false),
   }

@@ -75,8 +75,11 @@ The rest:
   spelling, and each one's workers in the file's order.
 - In a plan's file, names need their accents. A worker who is twice in one row counts once.
 - A task that's new to a bench comes after those that stay there, unless one of them needs it first.
+- Starting from an old plan adds about five seconds of search, unless the line is small or nothing has
+  to change. The limit of 4 people for the true fewest counts only those who are present.
 - If the search without `--from` gives up, any plan that's found from the old one is fast enough.
-- `--enough` takes 300,5 as well as 300.5, and is printed with one decimal, as the output is.
+- `--enough` takes 300,5 as well as 300.5, and is printed with one decimal, as the output is. A number
+  too large to hold, of some 18 digits, is refused.
 - For `--save`, a file with only white space is empty, and comments can come before `[plan]`. A
   folder, a device or a file that can't be read is a failed save.
 - The cards and the warnings are still given when a save fails.

@@ -45,8 +45,65 @@ These times are for made-up U-shaped lines:
 | 1,000 | 4,300 | 20 | 3 min |
 | 10 | 10,000, with no prerequisites | 0 | 39 s, and 450 MB |
 
-It exits with 1 if it has no plan, 2 for a mistake in the file or the command, and 3 if it can't
-write the output. A file name of `-` reads standard input.
+It exits with 1 if it has no plan, 2 for a mistake in a file or the command, and 3 if it can't
+write the output or save the plan. For the line's file, a name of `-` reads standard input.
+
+## Starting from the usual plan
+    tmp/main examples/charger.txt --save usual.txt
+    tmp/main examples/charger.txt --from usual.txt --absent hung,lan,tuan --enough 160
+
+```text
+Output: 163.6 units an hour
+Pace: a unit every 22.00 s, set by station 6
+With more changes, the line can make 175.6 units an hour.
+
+Changes: 7
+  Chi: bench 5 -> bench 6
+  Linh: bench 13 -> benches 13, 15
+  Mai: benches 15, 16 -> benches 13, 15
+  Quân: benches 15, 16 -> bench 6
+  Yến: free -> benches 5, 16
+  T10: bench 5 -> bench 6
+  T17: bench 6 -> bench 3
+```
+
+`--from FILE` starts from an old plan. Of the plans that are at least as fast as the one you'd get
+without it, it looks for the one with the fewest changes, and then the fastest. A change is a present
+worker whose benches differ, or a task that's new or at another bench. Tasks that stay at a bench keep
+their order, where prerequisites allow. An old plan that keeps every rule and is fast enough comes back
+as it was.
+
+`--enough N` also allows any plan whose output is at least N units an hour. Without it, the morning
+above takes 11 changes. If the plan's output is below N, the summary says so.
+
+`--save FILE` also writes the plan that's printed, and FILE may be the one given to `--from`. It's
+replaced whole or left untouched, and only if it's empty or headed `[plan]`. Nothing is saved if there's
+no plan, or if the cards can't be written.
+
+A plan's file is typed like the line's, with a row for each bench in use:
+
+```text
+[plan]
+# bench | workers | tasks
+5 | Chi, Hùng | T09, T10
+```
+
+A worker may be in several rows, and either list may be empty. An old plan may break any rule, or leave
+out people and tasks. It's refused if it has an unknown worker, task or bench, or a task or bench twice.
+
+**The changes are sure to be the fewest only up to 5 tasks, 4 people present and 6 benches,** where
+every plan is tried. Beyond that, they're the fewest found in about five more seconds, or N times as
+long with `--effort N`. That can also find a faster plan to keep up with, which may take more changes.
+On the sample, any one absence takes 6 at most. On a larger line with no time to spare, the search can
+fail to mend the old plan, and then gives nearly the plan that you'd get without it. `--enough` helps
+most there. These are for made-up lines with one person away:
+
+| People | Tasks | Changes at full output | With `--enough` 7% to 11% below the usual |
+|-:|-:|-:|-:|
+| 25 | 80 | 57 | 15 |
+| 40 | 140 | 26 | 13 |
+| 100 | 400 | 287 | 13 |
+| 1,000 | 10,000 | 10,780 | 13 |
 
 ## Warnings
 Warnings go to standard error, after the cards or the reason that there's no plan. They change
@@ -124,6 +181,9 @@ it keeps these rules. A plan that failed it would stop the program, and not be p
 - Tasks are at their machines. Stations never share a bench, reach past each other or cross paths.
 - A station is doubled up only for a task that is too slow.
 
+A plan from an old one goes through the same check, and one more: it's as fast as the plan that was
+found without the old one, or else its output is what `--enough` asks for.
+
 **Proved:**
 - At the plan's pace, every crew has time for its work and its walking, and no machine falls behind.
   A hundredth of a second faster, some station couldn't keep up.
@@ -135,11 +195,16 @@ it keeps these rules. A plan that failed it would stop the program, and not be p
 - Every skill that a worker has and no task needs is found, with all who have it, and no other is.
 - Every absent worker whose name is a present one's without its accents is found, with all of those
   who are present, and nobody else is.
+- The list of changes has every present worker whose benches differ from the old plan's, and every
+  task that's new or at another bench, with their true benches before and after. It has nobody and
+  nothing else.
+- No file is written but by the step that saves, and that only writes one that it has just looked at
+  and found fit to replace.
 - The step that warns follows every attempt at a plan, whether or not that ends in cards. It can't
   change the plan or write to standard output.
 
-The proofs begin with the line as it was read, and end with the plan and its figures, before they're
-put into words.
+The proofs begin with the line and the old plan as they were read, and end with the plan, its figures
+and its changes, before they're put into words.
 
 **Only tested:**
 - *Reading the file.* Lines are drawn at random, typed out in varied ways, and have to read back the
@@ -158,5 +223,13 @@ put into words.
   and both arms in use, which it must never rule out. On 300 lines of up to 8 stations, it also has
   to be as fast as that plan. A U has to keep up with the plan for the same benches in a row, apart
   from crossing at its bend.
-- *How long it takes.* Scripts allow a minute or two for a few large lines. The table above was
+- *A plan's file.* Drawn plans and saved ones have to read back the same. Which files can be replaced is
+  tested by examples, and a save is tried against kills, power cuts and a failing disk.
+- *That the changes are the fewest.* Over 500 small lines go through the whole command, with and without
+  `--enough`, and have to agree with the brute-force planner. So does the search for larger lines, on
+  some 50 small ones. The sample is held to the figures above. A hidden plan of up to 40 stations
+  has to come back unchanged if it's fast enough.
+- *The printed changes,* their count and order, the order of tasks at a bench, and the summary's words
+  about `--enough`. Separate code works them out from the cards.
+- *How long it takes.* Scripts allow a minute or two for a few large lines. The tables above were
   measured by hand.

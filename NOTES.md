@@ -1,16 +1,17 @@
 # Notes
 
 ## Open questions
-1. Should `--save` go ahead when the cards can't be written? For now it doesn't, since the list of
-   changes would be lost along with the old plan. It does if their reader only stops early.
-2. Should an empty file be refused by `--from`? For now it's a plan that leaves everything out.
-3. Is a worker still at an old bench that has no tasks? For now that bench counts as one of theirs, so
-   they're listed as a change unless it gets a task.
+1. What should happen when a free worker lacks a skill for the slowest station with no relief? The
+   ticket would send them there, but a relief does the tasks on the card, and rule 3 forbids that. For
+   now they get the slowest one for which they have every skill, and stay free if there's none. So the
+   slowest station can go without a relief while someone is free.
+2. Should reliefs be swapped around to cover more stations? For now each is placed in the file's order,
+   as the ticket says, so one with many skills may take the only station that a later one could do.
 
 ## Rules that must always hold
 1. Every task is on exactly one station's card.
 2. The product never meets a task before its prerequisites.
-3. Nobody is given a task that they aren't qualified for.
+3. Nobody is given a task that they aren't qualified for, in a crew or as a relief.
 4. Every station has someone, nobody is at two stations, and nobody who is absent is at any.
 5. A task that needs a machine is done at a bench that has one, and stations never share a bench or
    cross each other's paths.
@@ -27,6 +28,8 @@
 14. An old plan that still keeps every rule, and is fast enough, comes back unchanged.
 15. `--save` replaces its file whole or leaves it untouched, and never replaces one that's neither
     empty nor headed `[plan]`.
+16. Asking for reliefs never changes the crews, their tasks or the output.
+17. Everyone present has exactly one role: in a crew, as the only relief of one station, or free.
 
 ## Other rules
 The owner has settled these:
@@ -46,6 +49,14 @@ The owner has settled these:
   machines can then get a plan far from the best.
 - A comment can't follow a row. So that one isn't taken for a skill, a skill can only have `#` before
   a digit: `press #2` is read, and `C#` is refused.
+- Nothing is saved if the cards can't be written, since the list of changes would be lost along with
+  the old plan. It's still saved if their reader only stops early.
+- An empty file given to `--from` is a plan that leaves everything out.
+- An old bench with no tasks is still its worker's, so they're listed as a change unless it gets a task.
+- With `--relief`, the free workers are taken in the file's order. Each gets the slowest station that
+  has no relief yet, by the table's Pace column, with ties to the lower number (but see question 1).
+- A relief isn't one of the crew, so they're not in the table or the saved plan, and are "free" in the
+  list of changes.
 
 The rest:
 - Ids, names and skills are the same whatever their case, the kind or number of spaces between their
@@ -65,7 +76,8 @@ The rest:
 - A U is first planned as if it were straight, and its plan is at least as fast as that one would be
   on the U. The exception is where crossing the bend would leave a crew with no task that's too slow.
 - Once the pace is found, tasks are moved to cut walking and then to even out the stations, but not
-  away from an old plan. Workers that the plan doesn't use are listed as free for other work.
+  away from an old plan. Workers that the plan doesn't use are listed as free for other work, unless
+  they're reliefs.
 - Cards are numbered in the order that the product first reaches them.
 - If any task has nobody qualified, there's no plan. All such tasks are listed, with the absent
   workers who could do them.

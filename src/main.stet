@@ -1,4 +1,4 @@
-// balance FILE [--absent NAMES] [--effort N] [--from FILE [--enough N]] [--save FILE]
+// balance FILE [--absent NAMES] [--effort N] [--from FILE [--enough N]] [--save FILE] [--relief]
 //
 // Reads a line from its file, divides the work, and prints the station cards.
 import cli
@@ -24,6 +24,7 @@ data Options {
   from: cli.File?,       // start from this plan, change little, and list what changes
   enough: Enough?,       // with --from, N units an hour will do if that takes fewer changes
   save: cli.File?,       // also write the plan to this file
+  relief: Bool,          // give each free worker a station to relieve, if they can do its tasks
 } where enough is none or from is not none, "--enough needs --from"
 
 Options is cli.Cli {
@@ -103,11 +104,11 @@ fn make_plan(line: Line, usual: OldPlan?, options: Options) -> (Plan, Text) {
   effort = options.effort * balance.usual_effort
   if usual is some(start) {
     revised = revise.revise(line, start, effort, options.enough)
-    return (revised.balanced.plan, report.revision(revised))
+    return (revised.balanced.plan, report.revision(revised, options.relief))
   }
 
   balanced = balance.balance(line, effort)
-  (balanced.plan, report.report(balanced))
+  (balanced.plan, report.report(balanced, options.relief))
 }
 
 fn print_plan(line: Line, usual: OldPlan?, options: Options) {

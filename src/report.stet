@@ -9,6 +9,7 @@ import ./line { Line, Task, Worker }
 import ./pace { Step }
 import ./plan { Plan }
 import ./problem { Obstacle }
+import ./relief { Spare }
 import ./revise { Revised }
 
 type Seconds = Decimal(2)
@@ -18,9 +19,11 @@ fn seconds(time: Int) -> Text { Seconds.units(time).text() }
 
 fn output(line_pace: Int) -> Text { Units.units(pace.tenths_per_hour(line_pace)).text() }
 
-pub fn report(balanced: Balanced) -> Text { pages(balanced.plan, verdict(balanced), none) }
+pub fn report(balanced: Balanced, wants_relief: Bool = false) -> Text {
+  pages(balanced.plan, verdict(balanced), none, wants_relief)
+}
 
-pub fn revision(revised: Revised) -> Text {
+pub fn revision(revised: Revised, wants_relief: Bool = false) -> Text {
   var on_speed = if revised.faster_pace is some(faster) {
     "With more changes, the line can make {output(faster)} units an hour.\n"
   } else {
@@ -28,7 +31,7 @@ pub fn revision(revised: Revised) -> Text {
   }
 
   if revised.short_of is some(asked) { on_speed.add("That's short of the {asked} asked for.\n") }
-  pages(revised.balanced.plan, on_speed, revised.changes)
+  pages(revised.balanced.plan, on_speed, revised.changes, wants_relief)
 }
 
 fn verdict(balanced: Balanced) -> Text {
@@ -39,13 +42,14 @@ fn verdict(balanced: Balanced) -> Text {
   }
 }
 
-fn pages(plan: Plan, on_speed: Str, changes: Changes?) -> Text {
+fn pages(plan: Plan, on_speed: Str, changes: Changes?, wants_relief: Bool) -> Text {
   // The cards are numbered in the order that the product first reaches them.
   stations = Set.of(plan.layout.route.map(step => step.station)).keys()
-  var parts: List<Text> = [heading(plan.line), summary(plan, on_speed, stations)]
+  spare = if wants_relief { relief.assign(plan, stations) } else { relief.assign(plan, []) }
+  var parts: List<Text> = [heading(plan.line), summary(plan, on_speed, stations, spare)]
   if changes is some(found) { parts.push(change_list(plan.line, found)) }
   parts.push(overview(plan, stations))
-  for at, station in stations { parts.push(card(plan, station, at + 1)) }
+  for at, station in stations { parts.push(card(plan, station, at + 1, spare)) }
   parts.join("\n")
 }
 
@@ -61,7 +65,7 @@ fn heading(line: Line) -> Text {
   text
 }
 
-fn summary(plan: Plan, on_speed: Str, stations: [Size]) -> Text {
+fn summary(plan: Plan, on_speed: Str, stations: [Size], spare: Spare) -> Text {
   var slowest = List<Text>()
   for at, station in stations {
     if plan.timings[station].pace == plan.pace { slowest.push("{at + 1}") }
@@ -72,12 +76,14 @@ fn summary(plan: Plan, on_speed: Str, stations: [Size]) -> Text {
   text.add("Pace: a unit every {seconds(plan.pace)} s, set by {noun} {slowest.join(", ")}\n")
   text.add(on_speed)
 
-  var spare = List<Worker>()
-  for at, worker in plan.line.workers {
-    if worker.is_present and not plan.layout.crews.any(crew => crew.has(at)) { spare.push(worker) }
-  }
+  reliefs = spare.reliefs.map(posted => {
+    at = stations.find(posted.station) else panic("a relief's station has a card")
+    "{plan.line.workers[posted.worker].name} at station {at + 1}"
+  })
 
-  if not spare.is_empty() { text.add("Free for other work: {names(spare)}\n") }
+  free = spare.free.map(worker => plan.line.workers[worker])
+  if not reliefs.is_empty() { text.add("Relief: {reliefs.join(", ")}\n") }
+  if not free.is_empty() { text.add("Free for other work: {names(free)}\n") }
   text
 }
 
@@ -121,7 +127,7 @@ fn overview(plan: Plan, stations: [Size]) -> Text {
   unicode.format_table(rows, [:right, :left, :left, :right, :right, :right])
 }
 
-fn card(plan: Plan, station: Size, number: Int) -> Text {
+fn card(plan: Plan, station: Size, number: Int, spare: Spare) -> Text {
   line = plan.line
   steps = plan.layout.steps_at(station)
   people = plan.layout.crews[station].size
@@ -148,6 +154,10 @@ fn card(plan: Plan, station: Size, number: Int) -> Text {
   )
   if people > 1 { text.add(" each, so a unit every {seconds(timing.pace)} s") }
   text.add("\n")
+  if spare.reliefs.first_where(posted => posted.station == station) is some(posted) {
+    text.add("Relief: {line.workers[posted.worker].name}\n")
+  }
+
   text
 }
 

@@ -7,6 +7,7 @@ import ./cards
 import ./drawn
 import ./line { Worker }
 import ./model
+import ./reliefs
 import ./revisions
 
 const torch = """
@@ -515,4 +516,48 @@ test "--enough needs --from, and a number above 0 with at most one decimal" with
       and wrong.stdout == ""
       and wrong.stderr.contains("at most one decimal")
   })
+}
+
+test "nobody relieves a station whose tasks they aren't qualified for" with scenarios {
+  with_tool(() => {
+    text = joints("An | test\nBình | solder")
+    expect run_command("- --relief", input: text) == run_command("-", input: text)
+
+    // Stations 1 and 2 are as slow as each other, but only Vy can solder.
+    write_file("plan.txt", torch_plan)
+    printed =
+      run_command("- --from plan.txt --relief", input: torch + "\nEm |\nMai |\nVy | solder").stdout
+    expect printed.contains(
+      "\nRelief: Em at station 1, Vy at station 2\nFree for other work: Mai\n"
+    )
+  })
+}
+
+// Runs a drawn line with and without --relief, and with the other options drawn too.
+fn expect_only_reliefs_added(seed: Int) {
+  var rng = random.stream(seed, 6)
+  line = drawn.random_line(seed)
+  old_file = drawn.file_of_plan(drawn_old_plan(line, seed), line, seed)
+  write_file("line.txt", drawn.file_of(line, seed))
+  from = ["", "--from usual.txt", "--from usual.txt --enough {rng.between(1, 400)}"][rng.below(3)]
+  command = "line.txt {shlex.join(absences(line))} {from} --save usual.txt"
+
+  write_file("usual.txt", old_file)
+  without = run_command(command)
+  saved = read_file("usual.txt")
+
+  write_file("usual.txt", old_file)
+  expect run_command("{command} --relief")
+    == CommandResult { ..without, stdout: reliefs.added_to(line, without.stdout) }
+  expect read_file("usual.txt") == saved
+}
+
+test "--relief adds the right reliefs, and changes nothing else" (seed: u32) with scenarios {
+  set_time_limit(120s)
+  with_tool(() => expect_only_reliefs_added(seed))
+}
+
+test "…and so it does for a fixed four hundred" with scenarios {
+  set_time_limit(120s)
+  with_tool(() => for seed in 0..400 { expect_only_reliefs_added(seed) })
 }

@@ -2,6 +2,7 @@ import ./cards
 import ./drawn
 import ./line_file
 import ./plan { Layout }
+import ./reliefs
 
 const sample = """
   [line]
@@ -138,4 +139,37 @@ test "…and a fixed two thousand have every kind of card" {
     "3 at one bench",
     "not known to be the best",
   ]
+}
+
+test "on a U, a tie for a relief goes by the number on the card" {
+  var line = line_file.read_line(sample.replace("18.5", "8").replace("4.1", "1"))
+  line.workers[5].skills = ["hàn"]
+  line.workers[2].is_present = false
+  line.workers[3].is_present = false
+
+  // The plan has card 3's station before card 2's, since it's nearer to the open end.
+  layout = Layout { ..sample_plan().layout, crews: [[0], [4], [1]] }
+  printed = report(Balanced { plan: plan.check(line, layout), pace_bound: 800 }, wants_relief: true)
+  expect printed.contains(
+    "set by stations 2, 3\nNo faster plan exists.\nRelief: Giang at station 2\n"
+  )
+}
+
+test "the reliefs on a thousand drawn lines are those that the leader would choose by hand" {
+  set_time_limit(120s)
+  var kinds = Set<Text>()
+  for seed in 0..1000 {
+    line = drawn.random_line(seed, scale: 1 + seed % 4)
+    found = balance.balance(line, 20_000) catch _ { continue }
+    printed = report(found, wants_relief: true)
+    expect printed == reliefs.added_to(line, report(found))
+
+    posted = printed.count(" at station ")
+    if posted >= 3 { kinds.add("several reliefs") }
+    if printed.contains("\nFree for other work: ") {
+      kinds.add(if posted < found.plan.layout.crews.size { "lacks a skill" } else { "none left" })
+    }
+  }
+
+  expect kinds.keys().sorted() == ["lacks a skill", "none left", "several reliefs"]
 }

@@ -4,7 +4,8 @@
 1. What should happen when a free worker lacks a skill for the slowest station with no relief? The
    ticket would send them there, but a relief does the tasks on the card, and rule 3 forbids that. For
    now they get the slowest one for which they have every skill, and stay free if there's none. So the
-   slowest station can go without a relief while someone is free.
+   slowest station can go without a relief while someone is free. On the sample, the ticket's words
+   would have Tuấn solder at station 5 and Yến test at station 7. They get stations 2 and 8.
 2. Should reliefs be swapped around to cover more stations? For now each is placed in the file's order,
    as the ticket says, so one with many skills may take the only station that a later one could do.
 

@@ -105,6 +105,26 @@ most there. These are for made-up lines with one person away:
 | 100 | 400 | 287 | 13 |
 | 1,000 | 10,000 | 10,780 | 13 |
 
+## Reliefs
+    tmp/main examples/charger.txt --relief
+
+```text
+Pace: a unit every 19.50 s, set by stations 5, 7
+No faster plan exists.
+Relief: Tuấn at station 2, Yến at station 8
+```
+
+With `--relief`, a free worker becomes the relief for one station, and is named on the last line of its
+card. When anyone there steps away, the relief takes their place and does the tasks on the card.
+
+The free workers are taken in the order of the line's file. Each gets the slowest station that has no
+relief yet, by the table's Pace column, with ties to the lower number. But **they have to be qualified
+for every task on its card,** so above, Tuấn and Yến pass over stations 5 and 7, which solder and test.
+Anyone who gets no station is still listed as free for other work.
+
+A relief isn't one of the crew. The figures, the table, the list of changes, the saved plan, the
+warnings and the exit code are what they'd be without `--relief`, and it works with every other option.
+
 ## Warnings
 Warnings go to standard error, after the cards or the reason that there's no plan. They change
 nothing else, and a run that's refused with exit 2 gives none.
@@ -198,13 +218,18 @@ found without the old one, or else its output is what `--enough` asks for.
 - The list of changes has every present worker whose benches differ from the old plan's, and every
   task that's new or at another bench, with their true benches before and after. It has nobody and
   nothing else.
+- Everyone present who isn't in a crew is either the relief of one station or free, and nobody else is
+  either. No station has two reliefs, and a relief has the skills for all of its tasks.
+- In the file's order, each relief gets the slowest of the stations on offer that they can do and that
+  has no relief yet. Someone stays free only if there's none. That every station is on offer, and how
+  ties are broken, is only tested.
 - No file is written but by the step that saves, and that only writes one that it has just looked at
   and found fit to replace.
 - The step that warns follows every attempt at a plan, whether or not that ends in cards. It can't
   change the plan or write to standard output.
 
-The proofs begin with the line and the old plan as they were read, and end with the plan, its figures
-and its changes, before they're put into words.
+The proofs begin with the line and the old plan as they were read, and end with the plan, its figures,
+its changes and its reliefs, before they're put into words.
 
 **Only tested:**
 - *Reading the file.* Lines are drawn at random, typed out in varied ways, and have to read back the
@@ -231,5 +256,9 @@ and its changes, before they're put into words.
   has to come back unchanged if it's fast enough.
 - *The printed changes,* their count and order, the order of tasks at a bench, and the summary's words
   about `--enough`. Separate code works them out from the cards.
+- *The printed reliefs, and that `--relief` changes nothing else.* Separate code chooses them from the
+  cards that are printed without it, for those of 1,000 drawn lines that have a plan. Over 400 small
+  lines go through the whole command with and without it, and have to give the same saved plan,
+  warnings and exit code. A script checks the reliefs and the saved plan for 3,000 people.
 - *How long it takes.* Scripts allow a minute or two for a few large lines. The tables above were
   measured by hand.

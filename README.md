@@ -201,8 +201,10 @@ it keeps these rules. A plan that failed it would stop the program, and not be p
 - Tasks are at their machines. Stations never share a bench, reach past each other or cross paths.
 - A station is doubled up only for a task that is too slow.
 
-A plan from an old one goes through the same check, and one more: it's as fast as the plan that was
-found without the old one, or else its output is what `--enough` asks for.
+A plan made with `--from` goes through the same check, and one more: it's at least as fast as the plan
+that you'd get without `--from`, or else it makes as much as `--enough` asks for. But on a large line
+that other plan can be slow, and **if none is found, any speed passes.** So a plan can fall short of
+`--enough` even where one more change would reach it. The summary does say that it's short.
 
 **Proved:**
 - At the plan's pace, every crew has time for its work and its walking, and no machine falls behind.
@@ -210,8 +212,8 @@ found without the old one, or else its output is what `--enough` asks for.
 - A station's walking is exactly the way there and back along the line between its furthest benches,
   plus two crossings if it's on both arms. No round of those benches is shorter.
 - The hourly output never asks a crew for more than an hour of work and walking.
-- Each name given to `--absent` marks a worker who goes by it, and nobody who goes by none of them is
-  marked. The plan is checked against the very line that the search was given.
+- Each name given to `--absent` marks a worker of that name as absent, and nobody of any other name
+  is marked. A name may be typed without its accents.
 - Every skill that a worker has and no task needs is found, with all who have it, and no other is.
 - Every absent worker whose name is a present one's without its accents is found, with all of those
   who are present, and nobody else is.
@@ -220,16 +222,17 @@ found without the old one, or else its output is what `--enough` asks for.
   nothing else.
 - Everyone present who isn't in a crew is either the relief of one station or free, and nobody else is
   either. No station has two reliefs, and a relief has the skills for all of its tasks.
-- In the file's order, each relief gets the slowest of the stations on offer that they can do and that
-  has no relief yet. Someone stays free only if there's none. That every station is on offer, and how
-  ties are broken, is only tested.
-- No file is written but by the step that saves, and that only writes one that it has just looked at
-  and found fit to replace.
-- The step that warns follows every attempt at a plan, whether or not that ends in cards. It can't
+- In the file's order, each free worker gets the slowest station that they can do and that has no
+  relief yet, and stays free only if there's none. It's only tested that all the stations are
+  considered, and that a tie goes to the lower number.
+- Only `--save` writes a file, and only just after checking that the file may be replaced.
+- Warnings come after every attempt at a plan, whether or not it ends in cards. Giving them can't
   change the plan or write to standard output.
 
-The proofs begin with the line and the old plan as they were read, and end with the plan, its figures,
-its changes and its reliefs, before they're put into words.
+The proofs take the line and the old plan as they were read, so a misread row isn't caught. They end
+with the plan, its figures, its changes and its reliefs, before those are put into words. In between,
+it's only tested that the command hands each step the right things, such as the day's absences and the
+figure given to `--enough`.
 
 **Only tested:**
 - *Reading the file.* Lines are drawn at random, typed out in varied ways, and have to read back the

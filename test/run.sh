@@ -50,6 +50,18 @@ for target in . /dev/full pipe nowhere/usual.txt; do
   expect_text err "the plan wasn't saved"
 done
 
+# The reason is the true one, however a folder is named.
+mkdir plans
+ln -s plans link
+for target in . .. / plans plans/ plans/. link "$PWD"; do
+  expect_exit 3 "$PROGRAM" "$charger" --save "$target"
+  expect_text err "it's a folder"
+  expect_text out 'Output: 184.6 units an hour'
+done
+
+expect_exit 3 "$PROGRAM" "$charger" --save /dev/full
+expect_text err 'a pipe, a socket or a device'
+
 expect_exit 0 "$PROGRAM" "$charger" --save usual.txt
 expect_text usual.txt '5 | Chi, Hùng | T09, T10'
 

@@ -70,6 +70,7 @@ fn usual_plan(options: Options, line: Line) -> OldPlan? {
 // Fails if that can't be told. Only a plain file is read, since a pipe or a device may never end.
 fn may_replace(path: Path) -> Bool {
   stat = io.stat(path) else return true
+  if stat.kind is :folder { fail io.error(path, :is_folder) }
   if stat.kind is not :file { fail io.error(path, :not_file) }
   plan_file.is_replaceable(io.read(path))
 }

@@ -59,3 +59,34 @@ test "saving to a folder says that it's a folder" with scenarios {
     }
   })
 }
+
+test "an invisible character doesn't turn a comment into a worker, or fill a cell" with scenarios {
+  line = each(
+    two_tasks.replace("Chi |", "\u{feff}# Lan | solder\nChi |"),
+    two_tasks.replace("| 10 | | |", "| 10 | | \u{200b} |"),
+  )
+
+  with_files(line, "", () => {
+    expect run_command("line.txt") == CommandResult { stdout: two_cards }
+  })
+}
+
+test "…or make a name" with scenarios {
+  with_files(two_tasks + "\u{200b} | solder\n", "", () => {
+    expect run_command("line.txt")
+      == CommandResult { exit_code: 2, stderr: "balance: line.txt:11: the first cell is empty\n" }
+    expect run_command("- --absent \u{200b},", input: two_tasks)
+      == CommandResult { stdout: two_cards }
+  })
+}
+
+test "…or spoil a number, a heading or an old plan" with scenarios {
+  line = two_tasks
+    .replace("| 10 | | |", "| 10\u{200b} | \u{200b} | | \u{200b}")
+    .replace("[workers]", "\u{200b}\n\u{feff}[workers]")
+  usual = "[plan]\n\u{200b}# bench | workers | tasks\n1 | An | T1\n\u{200b}2 | Chi | T2\n"
+  with_files(line, usual, () => {
+    expect run_command("line.txt --from usual.txt")
+      == CommandResult { stdout: two_cards.replace("exists.\n", "exists.\n\nChanges: 0\n") }
+  })
+}

@@ -1,13 +1,9 @@
 # Notes
 
 ## Open questions
-1. What should happen when a free worker lacks a skill for the slowest station with no relief? The
-   ticket would send them there, but a relief does the tasks on the card, and rule 3 forbids that. For
-   now they get the slowest one for which they have every skill, and stay free if there's none. So the
-   slowest station can go without a relief while someone is free. On the sample, the ticket's words
-   would have Tuấn solder at station 5 and Yến test at station 7. They get stations 2 and 8.
-2. Should reliefs be swapped around to cover more stations? For now each is placed in the file's order,
-   as the ticket says, so one with many skills may take the only station that a later one could do.
+1. Should marks that change the direction of text, such as U+200E and U+202E, be ignored like other
+   invisible characters? They've always been refused as control characters, and they can make a row
+   look like something it isn't. So for now they still are, as the one exception to rule 18.
 
 ## Rules that must always hold
 1. Every task is on exactly one station's card.
@@ -31,6 +27,7 @@
     empty nor headed `[plan]`.
 16. Asking for reliefs never changes the crews, their tasks or the output.
 17. Everyone present has exactly one role: in a crew, as the only relief of one station, or free.
+18. Invisible characters never change the plan, or whether a file is accepted (but see question 1).
 
 ## Other rules
 The owner has settled these:
@@ -55,13 +52,16 @@ The owner has settled these:
 - An empty file given to `--from` is a plan that leaves everything out.
 - An old bench with no tasks is still its worker's, so they're listed as a change unless it gets a task.
 - With `--relief`, the free workers are taken in the file's order. Each gets the slowest station that
-  has no relief yet, by the table's Pace column, with ties to the lower number (but see question 1).
+  has no relief yet, by the table's Pace column, with ties to the lower number. They pass over one for
+  which they lack a skill, with no message, and reliefs aren't swapped around to cover more stations.
 - A relief isn't one of the crew, so they're not in the table or the saved plan, and are "free" in the
   list of changes.
 
 The rest:
 - Ids, names and skills are the same whatever their case, the kind or number of spaces between their
-  words, any invisible characters, and how an accent was typed. So Hòa and Hoà are one name.
+  words, and how an accent was typed. So Hòa and Hoà are one name.
+- The invisible characters are those that Unicode calls default ignorable. They're dropped from the
+  files and from `--absent`, so names are printed and saved without them.
 - None may hold a comma or a `|`, and an id or a name can't begin with `#`.
 - Lines end with LF or CR LF. A control character other than a tab is refused, even in a comment.
 - Every row needs all its cells, even the empty ones. Sections and tasks can come in any order.

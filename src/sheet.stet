@@ -20,8 +20,20 @@ pub data Mistake { line_number: Int? = none, message: Text }
 
 pub fn Row.mistake(self, message: Str) -> Mistake { Mistake { line_number: @line_number, message } }
 
+// Marks that change the direction of text are kept, so that they're refused as control characters.
+// With one of those, a row may not say what it seems to.
+fn visible(text: Str) -> Text {
+  var kept = ""
+  for c in text.chars {
+    if not unicode.is_default_ignorable(c) or c.is_unsafe_to_print() { kept.push_char(c) }
+  }
+
+  kept
+}
+
+// Every file is read through this, so nothing later meets an invisible character.
 pub fn trimmed_lines(text: Str) -> List<Text> {
-  text.trim_prefix("\u{feff}").lines().map(raw => unicode.trim(raw).replace("\t", " "))
+  visible(text).lines().map(raw => unicode.trim(raw).replace("\t", " "))
 }
 
 pub fn rows(text: Str, allowed: [Section] = line_sections) -> List<Row> {
@@ -87,9 +99,12 @@ fn read_row(section: Section, line: Str, line_number: Int) -> Row {
   Row { section, line_number, cells }
 }
 
-// Splits a cell that holds a list.
-pub fn items(cell: Str) -> List<Text> {
-  cell.split(',').map(item => unicode.nfc(unicode.trim(item))).filter(item => not item.is_empty())
+// Splits a list, from a cell or the command line.
+pub fn items(list: Str) -> List<Text> {
+  visible(list)
+    .split(',')
+    .map(item => unicode.nfc(unicode.trim(item)))
+    .filter(item => not item.is_empty())
 }
 
 // Reads 12.5, or 12,5 as it's written in Vietnam. A third decimal place is refused, so that 1.000

@@ -1,6 +1,7 @@
 import random
 import ./drawn
 import ./hidden
+import ./line { Worker }
 import ./plan_file
 
 // Shuffles the tasks at each bench, as far as their prerequisites allow.
@@ -53,4 +54,45 @@ test "whatever the old plan says, there's a plan as fast as there would be witho
   line = drawn.random_line(seed, scale: each(1, 4))
   fresh = balance.balance(line, 100_000) catch _ { return }
   expect revise(line, drawn.random_plan(line, seed), 100_000).balanced.plan.pace <= fresh.plan.pace
+}
+
+// Some of a hidden plan's people are away, and for each there's someone free who has their skills.
+// Those have other skills too, so the first who would do for one place may be needed for another.
+fn expect_places_filled(seed: Int, stations: Size, effort: Int) {
+  var rng = random.stream(seed, 1), known = hidden.draw(seed, stations, [0.3, 1.0][seed % 2])
+  text = plan_file.text_of(reordered(known, seed))
+  var spare: List<Worker> = [Worker { name: "new" }]
+  for at in rng.sample(known.layout.crews.flat_map(crew => crew), rng.between(1, stations)) {
+    known.line.workers[at].is_present = false
+    other = known.line.workers[rng.below(known.line.workers.size)]
+    skills = known.line.workers[at].skills + other.skills.filter(_ => rng.chance(0.5))
+    spare.push(Worker { name: "for {at}", skills })
+  }
+
+  known.line.workers.extend(spare)
+  rng.shuffle(edit known.line.workers)
+  usual = plan_file.read_plan(text, known.line)
+  expect revise(known.line, usual, effort).balanced.plan.pace <= known.pace
+
+  // What's asked for may be less than that plan makes, or more.
+  made = 3_600_000 / known.pace
+  asked = rng.between(made / 2, made * 3 / 2)
+  today = revise(known.line, usual, effort, Enough { tenths: asked })
+  expect today.balanced.plan.pace <= known.pace or 3_600_000 / today.balanced.plan.pace >= asked
+
+  // If it settles for less, it says how much more there is to be had.
+  expect (today.faster_pace else today.balanced.plan.pace) <= known.pace
+}
+
+test "if free workers can fill the absent ones' places, no output is lost" (
+  seed: u32,
+  stations: StationCount,
+) {
+  set_time_limit(120s)
+  expect_places_filled(seed, stations, each(0, 100_000))
+}
+
+test "…on a fixed set of large lines" {
+  set_time_limit(120s)
+  for seed in 0..20 { expect_places_filled(seed, 60, 0) }
 }

@@ -22,12 +22,15 @@
 11. The list of changes is exact: everything on it changed, and nothing else did.
 12. Starting from an old plan never costs output, except down to what `--enough` allows.
 13. Whatever the old plan says, today's keeps rules 1 to 7.
-14. An old plan that still keeps every rule, and is fast enough, comes back unchanged.
+14. An old plan that still keeps every rule, and is fast enough for rules 12 and 19, comes back
+    unchanged.
 15. `--save` replaces its file whole or leaves it untouched, and never replaces one that's neither
     empty nor headed `[plan]`.
 16. Asking for reliefs never changes the crews, their tasks or the output.
 17. Everyone present has exactly one role: in a crew, as the only relief of one station, or free.
 18. Invisible characters never change the plan, or whether a file is accepted (but see question 1).
+19. If free workers can fill the absent ones' places in the old plan, and the result keeps every rule,
+    today's plan makes at least that output, or what `--enough` asks for.
 
 ## Other rules
 The owner has settled these:
@@ -90,7 +93,9 @@ The rest:
 - A task that's new to a bench comes after those that stay there, unless one of them needs it first.
 - Starting from an old plan adds about five seconds of search, unless the line is small or nothing has
   to change. The limit of 4 people for the true fewest counts only those who are present.
-- If the search without `--from` gives up, any plan that's found from the old one is fast enough.
+- If the search without `--from` gives up, and rule 19 doesn't apply, any plan that's found from the
+  old one is fast enough.
+- For rule 19, an old bench with no tasks needs no substitute, but its worker doesn't count as free.
 - `--enough` takes 300,5 as well as 300.5, and is printed with one decimal, as the output is. A number
   too large to hold, of some 18 digits, is refused.
 - For `--save`, a file with only white space is empty, and comments can come before `[plan]`. A

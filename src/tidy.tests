@@ -1,3 +1,4 @@
+import ./jigs
 import ./line_file
 
 // Tidies a layout of one worker to a station, and returns each task's bench. Each step is a bench
@@ -41,4 +42,29 @@ test "nobody crosses the U if there's no need" {
 test "a bench moves up to face the machine" {
   expect tidied("a||2||solder|\nb||20|a||\nc||2|b|solder|press", [(1, 0), (4, 1), (6, 0)])
     == [3, 4, 6]
+}
+
+// No effort is counted here, so nothing but the time limit would notice if it took minutes.
+test "1,000 tasks are soon tidied, however few stations they're at" {
+  set_time_limit(60s)
+  for seed, people in [1, 2, 3, 5, 10, 30] {
+    known = jigs.draw(seed, 100, people)
+    for layout in [known.layout, packed(known.line, known.layout)] {
+      before = plan.check(known.line, layout)
+      expect plan.check(known.line, tidy(Problem(known.line), before)).pace <= before.pace
+    }
+  }
+}
+
+// Moves each task to the first of its station's benches that it can be at, as the search would.
+fn packed(line: Line, layout: Layout) -> Layout {
+  var steps = List<Step>()
+  for step in layout.route {
+    task = line.tasks[step.task]
+    first = layout.steps_at(step.station)[0].bench
+    earliest = max(first, task.after.map(earlier => steps[earlier].bench).max() else first)
+    steps.push(if task.equipment is none { Step { ..step, bench: earliest } } else { step })
+  }
+
+  Layout(steps, layout.crews)
 }

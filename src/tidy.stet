@@ -12,17 +12,20 @@ type Tidier {
   limit: Int,  // the pace that no station may exceed
   crews: List<List<Size>>,
   steps: List<List<Step>>,  // of each station
+  own_benches: List<List<Bench>>,
   timings: List<Timing>,
   benches: List<Bench>,  // of each task
 }
 
 pub fn tidy(problem: Problem, found: Plan) -> Layout {
   layout = found.layout
+  steps = List.filled_by(layout.crews.size, station => layout.steps_at(station))
   var tidier = Tidier {
     problem,
     limit: found.pace,
     crews: layout.crews,
-    steps: List.filled_by(layout.crews.size, station => layout.steps_at(station)),
+    steps,
+    own_benches: steps.map(own => benches_of(own)),
     timings: found.timings,
     benches: layout.route.sorted_by(step => step.task).map(step => step.bench),
   }
@@ -36,45 +39,61 @@ pub fn tidy(problem: Problem, found: Plan) -> Layout {
     }
   }
 
-  Layout(tidier.steps.flat_map(steps => steps), tidier.crews)
+  Layout(tidier.steps.flat_map(own => own), tidier.crews)
 }
 
 // Makes one move from this station, if any is worth making: all the tasks of a bench, or a single
 // one.
 fn Tidier.improve(edit self, from: Size) -> Bool {
-  for bench in @benches_of(from) {
+  for bench in copy @own_benches[from] {
     tasks = @steps[from].filter(step => step.bench == bench).map(step => step.task)
     for free in @free_neighbors(bench) {
       if @try_move(tasks, from, from, free) { return true }
     }
 
-    if @hand_over(tasks, from) { return true }
+    others = @own_benches[from].filter(other => other != bench)
+    if @hand_over(tasks, from, @problem.line.floor.round_trip(others)) { return true }
+    if tasks.size == 1 { continue }
     for task in tasks {
-      if @hand_over([task], from) { return true }
+      if @hand_over([task], from, @timings[from].walking) { return true }
     }
   }
 
   false
 }
 
-// Tries to move these tasks to any bench that's already in use.
-fn Tidier.hand_over(edit self, tasks: [Size], from: Size) -> Bool {
+// Tries to move these tasks to any bench that's already in use. Their station would be left with
+// this much walking. Timing a large station is slow, so that's only done if the move looks good.
+fn Tidier.hand_over(edit self, tasks: [Size], from: Size, walking_left: Int) -> Bool {
   work = tasks.sum(task => @problem.line.tasks[task].time)
+  shrunk = @at_best(from, -work, walking_left)
   for to in 0..@steps.size {
-    if to != from and @timings[to].work + work > @limit * @crews[to].size { continue }
-    for bench in @benches_of(to) {
-      if @try_move(tasks, from, to, bench) { return true }
+    grown = if to == from {
+      @at_best(to, 0, walking_left)
+    } else {
+      @at_best(to, work, @timings[to].walking)
+    }
+
+    if not @is_gain(from, if to == from { grown } else { shrunk }, to, grown) { continue }
+    for at in 0..@own_benches[to].size {
+      if @try_move(tasks, from, to, @own_benches[to][at]) { return true }
     }
   }
 
   false
 }
 
-fn Tidier.benches_of(self, station: Size) -> List<Bench> {
-  var benches = List<Bench>()
-  for step in @steps[station] { benches.push_unique(step.bench) }
-  benches
+// Times a station that has this much more work, as if no machine could hold it up.
+fn Tidier.at_best(self, station: Size, added: Int, walking: Int) -> Timing {
+  work = @timings[station].work + added
+  Timing { work, walking, pace: (work + walking).ceil_div(@crews[station].size) }
 }
+
+fn Tidier.is_gain(self, from: Size, from_timing: Timing, to: Size, to_timing: Timing) -> Bool {
+  to_timing.pace <= @limit and burden(from_timing, to_timing) < burden(@timings[from], @timings[to])
+}
+
+fn benches_of(steps: [Step]) -> List<Bench> { Set.of(steps.map(step => step.bench)).keys() }
 
 // A station can shift along its arm to the bench next door without getting in anyone's way.
 fn Tidier.free_neighbors(self, bench: Bench) -> List<Bench> {
@@ -98,11 +117,10 @@ fn Tidier.try_move(edit self, tasks: [Size], from: Size, to: Size, bench: Bench)
 
   from_timing = pace.station_timing(line, shrunk, @crews[from].size)
   to_timing = pace.station_timing(line, grown, @crews[to].size)
-  if to_timing.pace > @limit
-      or burden(from_timing, to_timing) >= burden(@timings[from], @timings[to]) {
-    return false
-  }
+  if not @is_gain(from, from_timing, to, to_timing) { return false }
 
+  @own_benches[from] = benches_of(shrunk)
+  @own_benches[to] = benches_of(grown)
   @steps[from] = shrunk
   @steps[to] = grown
   @timings[from] = from_timing

@@ -90,3 +90,41 @@ test "…or spoil a number, a heading or an old plan" with scenarios {
       == CommandResult { stdout: two_cards.replace("exists.\n", "exists.\n\nChanges: 0\n") }
   })
 }
+
+// Each bench has a jig with three tasks, one of which only its own worker can do. The last task of
+// each four can be done anywhere, but only fits at that bench.
+test "ten people at ten jigs each get a station" with scenarios {
+  set_time_limit(120s)
+  var line = "[line]\nshape | straight\nbenches | 10\nwalk | 0.50\ncross | 0.00\ncrew | 2\n"
+  var table_rows = "", cards = ""
+  for b in 1..=10 {
+    line.add("[equipment]\nJig{b} | {b}\n[workers]\nW{b} | s{b}\n[tasks]\n")
+    table_rows.add("{padded(b, 7)}  {"W{b}".pad_end(9)}{"{b}".pad_end(9)}25.00     0.00  25.00\n")
+    cards.add("\n{"-".repeat(72)}\nSTATION {b}: W{b}\nBench  Task  Seconds  What to do\n")
+    for (letter, time) in [("A", 4), ("B", 5), ("C", 14 - b), ("D", 2 + b)] {
+      skill = if letter == "A" { "s{b}" } else { "" }
+      (jig, note) = if letter == "D" { ("", "") } else { ("Jig{b}", " [Jig{b}]") }
+      line.add("{letter}{b} | do | {time}.00 | | {skill} | {jig}\n")
+      cards.add("{padded(b, 5)}  {"{letter}{b}".pad_end(4)}{padded(time, 6)}.00  do{note}\n")
+    }
+
+    cards.add("Work 25.00 s + walking 0.00 s = 25.00 s\n")
+  }
+
+  summary = """
+    Straight line, 10 of 10 workers present
+
+    Output: 144.0 units an hour
+    Pace: a unit every 25.00 s, set by stations 1, 2, 3, 4, 5, 6, 7, 8, 9, 10
+    No faster plan exists.
+
+    Station  Workers  Benches   Work  Walking   Pace
+
+    """
+
+  with_files(line, "", () => {
+    expect run_command("line.txt") == CommandResult { stdout: summary + table_rows + cards }
+  })
+}
+
+fn padded(number: Int, width: Size) -> Text { "{number}".pad_start(width) }

@@ -3,6 +3,7 @@ import ./cards
 import ./drawn { random_line }
 import ./floor { Bench, Floor }
 import ./hidden
+import ./jigs
 import ./line { Equipment, Task, Worker }
 import ./line_file
 import ./model
@@ -209,4 +210,26 @@ test "finds hidden plans with crews, machines and both arms, and knows that they
     known = hidden.draw(seed, 2 + seed % 7, if seed % 7 < 3 { 0.5 } else { 1.0 })
     expect against_hidden(known, plenty) is some(found) and found.pace_bound == found.plan.pace
   }
+}
+
+// The line goes through a file, which shuffles its rows. It may have fewer people than benches.
+fn expect_to_match_own_benches(seed: Int, bench_count: Bench, people: Size) {
+  known = jigs.draw(seed, bench_count, people)
+  found = balance(line_file.read_line(drawn.file_of(known.line, seed)), 2_000_000)
+  expect found.plan.pace <= known.pace
+}
+
+type JigCount = Bench where 10 <= it <= 100
+
+test "with a jig at each bench, it does as well as leaving everyone their own bench's tasks" (
+  seed: u32,
+  benches: JigCount,
+) {
+  set_time_limit(120s)
+  expect_to_match_own_benches(seed, benches, benches - each(0, 1))
+}
+
+test "…on a fixed set of lines, of every size from 10 to 100" {
+  set_time_limit(120s)
+  for benches in 10..=100 { expect_to_match_own_benches(benches, benches, benches) }
 }

@@ -215,8 +215,11 @@ test "finds hidden plans with crews, machines and both arms, and knows that they
 // The line goes through a file, which shuffles its rows. It may have fewer people than benches.
 fn expect_to_match_own_benches(seed: Int, bench_count: Bench, people: Size) {
   known = jigs.draw(seed, bench_count, people)
-  found = balance(line_file.read_line(drawn.file_of(known.line, seed)), 2_000_000)
-  expect found.plan.pace <= known.pace
+  line = line_file.read_line(drawn.file_of(known.line, seed))
+
+  // The usual effort begins with the first pass, so it's only spent if that falls short.
+  is_soon_matched = (balance(line, 0).plan.pace <= known.pace) catch _ { false }
+  expect is_soon_matched or balance(line, usual_effort).plan.pace <= known.pace
 }
 
 type JigCount = Bench where 10 <= it <= 100

@@ -21,27 +21,21 @@ pub fn choices(
   edit rng: random.Rng,
 ) -> Choices {
   var filler = Filler(problem, target, progress)
-  empty = Draft { pool: problem.pools[0] }
   outward = filler.ready_on(:outward)
   homeward = filler.ready_on(:homeward)
 
   // One arm at a time comes first, or nearly every station that's tried would cross the U.
-  for ready in [outward, homeward] {
-    filler.ready = ready
-    _ = filler.grow(empty, ready, quota, edit staffing, edit rng)
-  }
-
+  filler.fill([true, false], outward, quota, edit staffing, edit rng)
+  filler.fill([false, true], homeward, quota, edit staffing, edit rng)
   if not outward.is_empty() and not homeward.is_empty() {
-    filler.needs_both_arms = true
-    filler.ready = outward + homeward
-    _ = filler.grow(empty, outward + homeward, quota, edit staffing, edit rng)
+    filler.fill([true, true], outward + homeward, quota, edit staffing, edit rng)
   }
 
   take filler.choices
 }
 
 // A task whose blockers on this arm have all been placed.
-data Candidate { task: Size, arm: Arm }
+data Candidate { task: Size, arm: Arm, deadline: Int }
 
 // A task has no column of its own unless it needs a machine, or is blocked by a task of this
 // station that has one. The rest go at the station's first column on their arm.
@@ -56,6 +50,13 @@ data Draft {
   load: Int = 0,
   uses_arm: [Bool; 2] = [false; 2],
   machines: [Columns?; 2] = [none; 2],  // on each arm, where the machines that it uses stand
+  last_column: [Int; 2],                // on each arm, how far it may go
+}
+
+// A task that's left for a later station has to have a bench left too.
+fn Draft.leave_out(edit self, candidate: Candidate) {
+  edit last = @last_column[Int(candidate.arm)]
+  last = min(last, candidate.deadline - 1)
 }
 
 type Filler {
@@ -68,8 +69,8 @@ type Filler {
   blocker_counts: [List<Int>; 2],  // on each arm, how many of a task's blockers aren't placed
   columns: List<Int?>,             // of the tasks that are picked
   picks: List<Pick> = [],
-  ready: List<Candidate> = [],  // every candidate so far, even those picked or passed over
-  needs_both_arms: Bool = false,
+  ready: List<Candidate> = [],   // every candidate so far, even those picked or passed over
+  arms: [Bool; 2] = [false; 2],  // those that the station has to use
   choices: Choices,
 }
 
@@ -105,34 +106,62 @@ fn Filler.new(problem: Problem, target: Target, progress: Progress) -> Filler {
   }
 }
 
+fn Filler.candidate(self, task: Size, arm: Arm) -> Candidate {
+  Candidate { task, arm, deadline: @problem.deadline(task, arm) }
+}
+
 fn Filler.ready_on(self, arm: Arm) -> List<Candidate> {
   var ready = List<Candidate>()
   if @first_column[Int(arm)] > @last_column[Int(arm)] { return ready }
   for task, blockers in @blocker_counts[Int(arm)] {
-    if blockers == 0 and not @is_placed[task] { ready.push(Candidate { task, arm }) }
+    if blockers == 0 and not @is_placed[task] { ready.push(@candidate(task, arm)) }
   }
 
   ready
 }
 
+// Offers stations that use just these arms.
+fn Filler.fill(
+  edit self,
+  arms: [Bool; 2],
+  ready: List<Candidate>,
+  quota: Int,
+  edit staffing: Staffing,
+  edit rng: random.Rng,
+) {
+  @arms = arms
+  @ready = ready
+  empty = Draft { pool: @problem.pools[0], last_column: @last_column }
+  _ = @grow(empty, ready.sorted_by(next => -next.deadline), quota, edit staffing, edit rng)
+}
+
 // Offers the draft, and each station that adds some of these candidates, and what they unblock, to
 // it. A candidate that has had its turn is left out of the later ones, so no station comes up
-// twice. Returns how much of the quota was used.
+// twice. The candidates are kept in order, with the most urgent last. Returns how much of the quota
+// was used.
 fn Filler.grow(
   edit self,
-  draft: Draft,
+  take draft: Draft,
   take candidates: List<Candidate>,
   quota: Int,
   edit staffing: Staffing,
   edit rng: random.Rng,
 ) -> Int {
   @choices.effort += 30 + candidates.size
-  candidates.retain(candidate => @could_fit(draft, candidate.task))
+  candidates.retain(candidate => {
+    if @is_placed[candidate.task] { return false }
+    fits = @could_fit(draft, candidate.task)
+    if not fits { draft.leave_out(candidate) }
+    fits
+  })
 
   var used = 0
-  while not candidates.is_empty() {
+  while not candidates.is_empty() and @has_benches(draft) {
     candidate = candidates.swap_remove(@choose(candidates, edit rng))
-    for column in @columns_for(candidate) {
+    var without = draft
+    without.leave_out(candidate)
+    is_last_turn = candidates.is_empty() or not @has_benches(without)
+    for column in @columns_for(draft, candidate) {
       pick = Pick { task: candidate.task, arm: candidate.arm, column }
       grown = @with_pick(draft, pick, edit staffing) else continue
       if used >= quota {
@@ -142,37 +171,51 @@ fn Filler.grow(
 
       // Some of the quota is kept back, so that the stations don't all begin alike. It's less
       // further down, or a station of many tasks could never be searched in full.
-      kept_back = if candidates.is_empty() { 0 } else { (quota - used) / (3 + @picks.size) }
+      kept_back = if is_last_turn { 0 } else { (quota - used) / (3 + @picks.size) }
       share = quota - used - kept_back
       unblocked_from = @ready.size
       @push(pick)
       var remaining = copy candidates
-      remaining.extend(@ready[unblocked_from..])
+      for next in @ready[unblocked_from..] {
+        remaining.insert(remaining.partition_point(other => other.deadline >= next.deadline), next)
+      }
+
       used += @grow(grown, remaining, share, edit staffing, edit rng)
       @pop(unblocked_from)
     }
+
+    draft = without
   }
 
   @offer(draft, edit staffing)
   max(used, 1)
 }
 
+// Says whether the draft has somewhere to be on each of the arms, and hasn't gone too far.
+fn Filler.has_benches(self, draft: Draft) -> Bool {
+  every arm in 0..2 {
+    not @arms[arm] or (draft.machines[arm]?.far else @first_column[arm]) <= draft.last_column[arm]
+  }
+}
+
 // Two tasks that each need extra people can't share a station.
 fn Filler.could_fit(self, draft: Draft, task: Size) -> Bool {
-  not @is_placed[task]
-    and draft.load + @target.loads[task] <= @target.pace
+  draft.load + @target.loads[task] <= @target.pace
     and (draft.people == 1 or @target.people[task] == 1)
 }
 
-// Leans toward long tasks, since short ones are the easiest to fit in later.
+// Takes one of the most urgent, or the tasks that can wait would crowd them out. Among those, it
+// leans toward long tasks, since short ones are the easiest to fit in later.
 fn Filler.choose(self, candidates: [Candidate], edit rng: random.Rng) -> Size {
-  a = rng.below(candidates.size)
-  b = rng.below(candidates.size)
+  soonest = candidates[candidates.size - 1].deadline
+  first = candidates.partition_point(candidate => candidate.deadline > soonest)
+  a = first + rng.below(candidates.size - first)
+  b = first + rng.below(candidates.size - first)
   if @target.loads[candidates[a].task] >= @target.loads[candidates[b].task] { a } else { b }
 }
 
-fn Filler.columns_for(edit self, candidate: Candidate) -> List<Int?> {
-  Candidate { task, arm } = candidate
+fn Filler.columns_for(edit self, draft: Draft, candidate: Candidate) -> List<Int?> {
+  Candidate { task, arm, .. } = candidate
   var earliest: Int? = none
   for blocker in @problem.blockers(task, arm) {
     if @columns[blocker] is some(column) { earliest = max(column, earliest else column) }
@@ -191,7 +234,7 @@ fn Filler.columns_for(edit self, candidate: Candidate) -> List<Int?> {
     // one pace in all, so a single machine keeps up with them.
     if machines < @target.people[task] { continue }
     column = line.floor.column_of(bench)
-    if line.floor.arm_of(bench) == arm and from <= column <= @last_column[Int(arm)] {
+    if line.floor.arm_of(bench) == arm and from <= column <= draft.last_column[Int(arm)] {
       columns.push(column)
     }
   }
@@ -250,7 +293,7 @@ fn Filler.push(edit self, pick: Pick) {
   for task in @problem.blocked_by(pick.task, pick.arm) {
     edit blockers = @blocker_counts[Int(pick.arm)][task]
     blockers -= 1
-    if blockers == 0 { @ready.push(Candidate { task, arm: pick.arm }) }
+    if blockers == 0 { @ready.push(@candidate(task, pick.arm)) }
   }
 }
 
@@ -265,9 +308,7 @@ fn Filler.pop(edit self, ready_count: Size) {
 // Gives the draft its benches, and adds it to the choices unless a fuller station is sure to be as
 // good.
 fn Filler.offer(edit self, draft: Draft, edit staffing: Staffing) {
-  if @picks.is_empty() or (@needs_both_arms and not (draft.uses_arm[0] and draft.uses_arm[1])) {
-    return
-  }
+  if draft.uses_arm != @arms or not @has_benches(draft) { return }
 
   // An arm without machines takes the first bench that there's time to walk to, which leaves the
   // most for later stations.
@@ -279,7 +320,7 @@ fn Filler.offer(edit self, draft: Draft, edit staffing: Staffing) {
   for arm in 0..2 {
     if not draft.uses_arm[arm] { continue }
     starts[arm] = draft.machines[arm]?.near else max(@first_column[arm], within_reach)
-    if starts[arm] > @last_column[arm] { return }
+    if starts[arm] > draft.last_column[arm] { return }
     nearest = min(nearest, starts[arm])
   }
 

@@ -57,6 +57,20 @@ test "a slow task is only doubled at a bench with two machines" {
   ])
 }
 
+test "a station doesn't use up the last bench for a task that it leaves out" {
+  tasks = "[equipment]\npress|1\noven|2\n[tasks]\na||2|||press\nb||2|||press\nc||2|||oven"
+  expect_stations("shape|straight\n{tasks}", 799, ["a@1 b@1"])
+  expect_stations("shape|straight\n{tasks}", 800, ["a@1 b@1", "a@1 b@1 c@2"])
+  expect_stations("shape|u\n{tasks.replace("|1", "|6").replace("oven|2", "oven|5")}", 799, [
+    "a@6 b@6",
+  ])
+}
+
+test "the most urgent tasks are tried first" {
+  text = "shape|straight\n[equipment]\npress|2\n[tasks]\na||9|||\nb||4|||\nc||9|b||press"
+  expect first_stations(text, 900, quota: 1).0 == ["b@1"]
+}
+
 test "a small quota is owned up to" {
   (stations, is_complete) =
     first_stations("shape|straight\n[tasks]\na||4|||\nb||4|||\nc||4|||", 800, quota: 1)

@@ -19,6 +19,7 @@ pub data Site { bench: Bench, machines: Int }
 
 pub data TaskFacts {
   pool: Pool,                // who can do it
+  window: Stretch,           // the benches that its own is sure to be among
   followers: List<Size>,     // the tasks that have it as a prerequisite
   in_pools: List<Size>,      // those of the problem's pools that its worker is sure to be in
   in_stretches: List<Size>,  // those of the problem's stretches that its bench is sure to be in
@@ -58,6 +59,7 @@ pub fn Problem.new(line: Line) -> Problem {
   pools = groups.map(group => staffing.pool_of(group))
   facts = List.filled_by(line.tasks.size, task => TaskFacts {
     pool: staffing.pool_of(qualified[task]),
+    window: windows[task],
     followers: followers[task],
     in_pools: positions_where(groups, group => group.has_all(qualified[task])),
     in_stretches: positions_where(stretches, stretch => stretch.covers(windows[task])),
@@ -84,6 +86,13 @@ pub fn Problem.blockers(self, task: Size, arm: Arm) -> [Size] {
 // Returns the tasks that have this one among their blockers.
 pub fn Problem.blocked_by(self, task: Size, arm: Arm) -> [Size] {
   if arm is :outward { @facts[task].followers } else { @line.tasks[task].after }
+}
+
+// Once this arm is filled as far as this column, it's too late to place the task. The column is
+// beyond the arm's end if the task could be done on the other arm.
+pub fn Problem.deadline(self, task: Size, arm: Arm) -> Int {
+  window = @facts[task].window
+  if arm is :outward { window.last } else { @line.floor.bench_count + 1 - window.first }
 }
 
 // The worker has to be present.

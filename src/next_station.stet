@@ -5,6 +5,10 @@ import ./problem { Problem, Site }
 import ./progress { Progress, Station, Stop, Target }
 import ./staffing { Pool, Rota, Staffing }
 
+// A deadline is near if it's this many columns ahead, or fewer. It was found by trial on made-up
+// lines.
+const near_columns = 4
+
 pub data Choices {
   stations: List<Station> = [],
   is_complete: Bool = true,  // no station that could do better than these was left out
@@ -35,7 +39,7 @@ pub fn choices(
 }
 
 // A task whose blockers on this arm have all been placed.
-data Candidate { task: Size, arm: Arm, deadline: Int }
+data Candidate { task: Size, arm: Arm }
 
 // A task has no column of its own unless it needs a machine, or is blocked by a task of this
 // station that has one. The rest go at the station's first column on their arm.
@@ -51,12 +55,6 @@ data Draft {
   uses_arm: [Bool; 2] = [false; 2],
   machines: [Columns?; 2] = [none; 2],  // on each arm, where the machines that it uses stand
   last_column: [Int; 2],                // on each arm, how far it may go
-}
-
-// A task that's left for a later station has to have a bench left too.
-fn Draft.leave_out(edit self, candidate: Candidate) {
-  edit last = @last_column[Int(candidate.arm)]
-  last = min(last, candidate.deadline - 1)
 }
 
 type Filler {
@@ -106,15 +104,15 @@ fn Filler.new(problem: Problem, target: Target, progress: Progress) -> Filler {
   }
 }
 
-fn Filler.candidate(self, task: Size, arm: Arm) -> Candidate {
-  Candidate { task, arm, deadline: @problem.deadline(task, arm) }
+fn Filler.deadline(self, candidate: Candidate) -> Int {
+  @problem.deadline(candidate.task, candidate.arm)
 }
 
 fn Filler.ready_on(self, arm: Arm) -> List<Candidate> {
   var ready = List<Candidate>()
   if @first_column[Int(arm)] > @last_column[Int(arm)] { return ready }
   for task, blockers in @blocker_counts[Int(arm)] {
-    if blockers == 0 and not @is_placed[task] { ready.push(@candidate(task, arm)) }
+    if blockers == 0 and not @is_placed[task] { ready.push(Candidate { task, arm }) }
   }
 
   ready
@@ -132,35 +130,36 @@ fn Filler.fill(
   @arms = arms
   @ready = ready
   empty = Draft { pool: @problem.pools[0], last_column: @last_column }
-  _ = @grow(empty, ready.sorted_by(next => -next.deadline), quota, edit staffing, edit rng)
+  _ = @grow(empty, ready.sorted_by(next => -@deadline(next)), quota, edit staffing, edit rng)
 }
 
-// Offers the draft, and each station that adds some of these candidates, and what they unblock, to
+// Offers this draft, and each station that adds some of these candidates, and what they unblock, to
 // it. A candidate that has had its turn is left out of the later ones, so no station comes up
 // twice. The candidates are kept in order, with the most urgent last. Returns how much of the quota
 // was used.
 fn Filler.grow(
   edit self,
-  take draft: Draft,
+  start: Draft,
   take candidates: List<Candidate>,
   quota: Int,
   edit staffing: Staffing,
   edit rng: random.Rng,
 ) -> Int {
-  @choices.effort += 30 + candidates.size
+  @choices.effort += 40 + candidates.size
+  var draft = start
   candidates.retain(candidate => {
     if @is_placed[candidate.task] { return false }
-    fits = @could_fit(draft, candidate.task)
-    if not fits { draft.leave_out(candidate) }
+    fits = @could_fit(start, candidate.task)
+    if not fits { @leave_out(edit draft, candidate) }
     fits
   })
 
+  if not @has_benches(draft) { return 1 }
+
   var used = 0
-  while not candidates.is_empty() and @has_benches(draft) {
-    candidate = candidates.swap_remove(@choose(candidates, edit rng))
-    var without = draft
-    without.leave_out(candidate)
-    is_last_turn = candidates.is_empty() or not @has_benches(without)
+  while not candidates.is_empty() {
+    candidate = @take_one(draft, edit candidates, edit rng)
+    is_due = @deadline(candidate) <= @far_column(draft, Int(candidate.arm))
     for column in @columns_for(draft, candidate) {
       pick = Pick { task: candidate.task, arm: candidate.arm, column }
       grown = @with_pick(draft, pick, edit staffing) else continue
@@ -171,30 +170,44 @@ fn Filler.grow(
 
       // Some of the quota is kept back, so that the stations don't all begin alike. It's less
       // further down, or a station of many tasks could never be searched in full.
+      is_last_turn = is_due or candidates.is_empty()
       kept_back = if is_last_turn { 0 } else { (quota - used) / (3 + @picks.size) }
       share = quota - used - kept_back
       unblocked_from = @ready.size
       @push(pick)
       var remaining = copy candidates
       for next in @ready[unblocked_from..] {
-        remaining.insert(remaining.partition_point(other => other.deadline >= next.deadline), next)
+        at = remaining.partition_point(other => @deadline(other) >= @deadline(next))
+        remaining.insert(at, next)
       }
 
       used += @grow(grown, remaining, share, edit staffing, edit rng)
       @pop(unblocked_from)
     }
 
-    draft = without
+    if is_due { return max(used, 1) }
+    @leave_out(edit draft, candidate)
   }
 
   @offer(draft, edit staffing)
   max(used, 1)
 }
 
+// A task that's left for a later station has to have a bench left too.
+fn Filler.leave_out(self, edit draft: Draft, candidate: Candidate) {
+  edit last = draft.last_column[Int(candidate.arm)]
+  if @deadline(candidate) <= last { last = @deadline(candidate) - 1 }
+}
+
+// Returns the column that the draft has to go as far as, if it's to use this arm.
+fn Filler.far_column(self, draft: Draft, arm: Int) -> Int {
+  draft.machines[arm]?.far else @first_column[arm]
+}
+
 // Says whether the draft has somewhere to be on each of the arms, and hasn't gone too far.
 fn Filler.has_benches(self, draft: Draft) -> Bool {
   every arm in 0..2 {
-    not @arms[arm] or (draft.machines[arm]?.far else @first_column[arm]) <= draft.last_column[arm]
+    not @arms[arm] or @far_column(draft, arm) <= draft.last_column[arm]
   }
 }
 
@@ -204,18 +217,37 @@ fn Filler.could_fit(self, draft: Draft, task: Size) -> Bool {
     and (draft.people == 1 or @target.people[task] == 1)
 }
 
-// Takes one of the most urgent, or the tasks that can wait would crowd them out. Among those, it
-// leans toward long tasks, since short ones are the easiest to fit in later.
-fn Filler.choose(self, candidates: [Candidate], edit rng: random.Rng) -> Size {
-  soonest = candidates[candidates.size - 1].deadline
-  first = candidates.partition_point(candidate => candidate.deadline > soonest)
+// Takes one of the most urgent if its deadline is near, or the tasks that can wait would crowd it
+// out. Otherwise any will do, or those would all be left to the last few people, whatever their
+// skills. It leans toward long tasks, since short ones are the easiest to fit in later.
+fn Filler.take_one(
+  self,
+  draft: Draft,
+  edit candidates: List<Candidate>,
+  edit rng: random.Rng,
+) -> Candidate {
+  soonest = @deadline(candidates[candidates.size - 1])
+  is_near = soonest <= @furthest(draft) + near_columns
+  first = if is_near {
+    candidates.partition_point(other => @deadline(other) > soonest)
+  } else {
+    0
+  }
+
   a = first + rng.below(candidates.size - first)
   b = first + rng.below(candidates.size - first)
-  if @target.loads[candidates[a].task] >= @target.loads[candidates[b].task] { a } else { b }
+  at = if @target.loads[candidates[a].task] >= @target.loads[candidates[b].task] { a } else { b }
+
+  // The quick way only keeps them in order if this one is as urgent as the last.
+  if @deadline(candidates[at]) == soonest {
+    candidates.swap_remove(at)
+  } else {
+    candidates.remove(at)
+  }
 }
 
 fn Filler.columns_for(edit self, draft: Draft, candidate: Candidate) -> List<Int?> {
-  Candidate { task, arm, .. } = candidate
+  Candidate { task, arm } = candidate
   var earliest: Int? = none
   for blocker in @problem.blockers(task, arm) {
     if @columns[blocker] is some(column) { earliest = max(column, earliest else column) }
@@ -272,9 +304,7 @@ fn Filler.crossing(self, draft: Draft) -> Int {
 fn Filler.furthest(self, draft: Draft) -> Int {
   var furthest = 1
   for arm in 0..2 {
-    if draft.uses_arm[arm] {
-      furthest = max(furthest, draft.machines[arm]?.far else @first_column[arm])
-    }
+    if draft.uses_arm[arm] { furthest = max(furthest, @far_column(draft, arm)) }
   }
 
   furthest
@@ -293,7 +323,7 @@ fn Filler.push(edit self, pick: Pick) {
   for task in @problem.blocked_by(pick.task, pick.arm) {
     edit blockers = @blocker_counts[Int(pick.arm)][task]
     blockers -= 1
-    if blockers == 0 { @ready.push(@candidate(task, pick.arm)) }
+    if blockers == 0 { @ready.push(Candidate { task, arm: pick.arm }) }
   }
 }
 
@@ -308,7 +338,7 @@ fn Filler.pop(edit self, ready_count: Size) {
 // Gives the draft its benches, and adds it to the choices unless a fuller station is sure to be as
 // good.
 fn Filler.offer(edit self, draft: Draft, edit staffing: Staffing) {
-  if draft.uses_arm != @arms or not @has_benches(draft) { return }
+  if draft.uses_arm != @arms { return }
 
   // An arm without machines takes the first bench that there's time to walk to, which leaves the
   // most for later stations.

@@ -1,9 +1,14 @@
 import ./line_file
 
 // Lists the first stations of a line, each as its tasks with their benches.
-fn first_stations(text: Str, target_pace: Int, quota: Int = 1000) -> (List<Text>, Bool) {
+fn first_stations(
+  text: Str,
+  target_pace: Int,
+  quota: Int = 1000,
+  benches: Int = 6,
+) -> (List<Text>, Bool) {
   line = line_file.read_line(
-    "[line]\nbenches|6\nwalk|1\ncross|1\n{text}\n[workers]\nAn|\nBình|\nChi|solder\nDũng|glue"
+    "[line]\nbenches|{benches}\nwalk|1\ncross|1\n{text}\n[workers]\nAn|\nBình|\nChi|solder\nDũng|glue"
   )
   problem = Problem(line)
   target = Target(problem, target_pace)
@@ -69,6 +74,13 @@ test "a station doesn't use up the last bench for a task that it leaves out" {
 test "the most urgent tasks are tried first" {
   text = "shape|straight\n[equipment]\npress|2\n[tasks]\na||9|||\nb||4|||\nc||9|b||press"
   expect first_stations(text, 900, quota: 1).0 == ["b@1"]
+}
+
+test "…but not while their deadline is far off, or the rest would all be left until last" {
+  others = List.filled_by(20, at => "a{at}||9|||").join("\n")
+  text = "shape|straight\n[equipment]\npress|20\n[tasks]\n{others}\nb||4|||\nc||9|b||press"
+  (stations, _) = first_stations(text, 4950, quota: 1, benches: 30)
+  expect stations.size == 1 and not stations[0].contains("c@")
 }
 
 test "a small quota is owned up to" {

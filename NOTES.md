@@ -46,8 +46,10 @@ The owner has settled these:
   doesn't allow for breaks, faults or slower workers.
 - The cards' fixed words are English. Names can be in any language.
 - The search's first pass is always finished, even if that takes minutes on a very large line.
-- A hard line is searched for about ten seconds, unless `--effort` asks for more. A large U with many
-  machines can then get a plan far from the best.
+- A hard line is searched for about ten seconds, unless `--effort` asks for more. A large line with many
+  machines, straight or U, can then get a plan far from the best, or none.
+- But with a jig at each bench and no skills, a line of 10 to 100 people has to do as well as leaving
+  everyone their own bench's tasks.
 - A comment can't follow a row. So that one isn't taken for a skill, a skill can only have `#` before
   a digit: `press #2` is read, and `C#` is refused.
 - Nothing is saved if the cards can't be written, since the list of changes would be lost along with

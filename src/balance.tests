@@ -217,8 +217,11 @@ fn expect_to_match_own_benches(seed: Int, bench_count: Bench, people: Size) {
   known = jigs.draw(seed, bench_count, people)
   line = line_file.read_line(drawn.file_of(known.line, seed))
 
-  // The usual effort begins with the first pass, so it's only spent if that falls short.
-  is_soon_matched = (balance(line, 0).plan.pace <= known.pace) catch _ { false }
+  // The usual effort begins with these same passes, so it's only spent if they fall short.
+  is_soon_matched = [0, plenty].any(effort => {
+    (balance(line, effort).plan.pace <= known.pace) catch _ { false }
+  })
+
   expect is_soon_matched or balance(line, usual_effort).plan.pace <= known.pace
 }
 
